@@ -1,0 +1,70 @@
+// Exact fractions whose parts fit in 63 bits. A result that doesn't fit is an Overflow, and is
+// never rounded or wrapped.
+
+// The lowest Int is left out, so that the range is the same on both sides of zero.
+type Numerator = Int where it > Int.min_value()
+type Denominator = Int where it > 0
+
+// A fraction in lowest terms.
+pub type Fraction { pub readonly numerator: Numerator, pub readonly denominator: Denominator }
+
+pub data Overflow {}
+
+pub table ParseError | message: Str {
+  malformed          | "Type a fraction such as -3/8, a whole number or a decimal."
+  zero_denominator   | "A denominator can't be 0."
+  overflow           | "Overflow: that number has too many digits to be held exactly."
+}
+
+pub const zero = Fraction { numerator: 0, denominator: 1 }
+
+fn gcd(a: i128, b: i128) -> i128 {
+  require a >= 0, b > 0
+  claim result > 0 and a % result == 0 and b % result == 0
+
+  if a % b == 0 { b } else { gcd(b, a % b) }
+}
+
+// Fails only if the fraction is still too large in lowest terms.
+fn reduced(numerator: i128, denominator: i128) -> Fraction {
+  require numerator > i128.min_value(), denominator > 0
+
+  divisor = gcd(numerator.abs(), denominator)
+  (top, bottom) = (numerator / divisor, denominator / divisor)
+  if top.abs() > Int.max_value() or bottom > Int.max_value() { fail Overflow {} }
+  Fraction { numerator: Int(top), denominator: Int(bottom) }
+}
+
+// Reads text such as "2", "-3/8" or "0.125". A decimal is exact, so 0.333 isn't 1/3.
+pub fn parse(text: Str) -> Fraction {
+  signed = text.trim()
+  unsigned = signed.strip_prefix("-") else signed.trim_prefix("+")
+  (top, bottom) = if unsigned.cut('/') is (above, some(below)) {
+    (parse_digits(above.trim()), parse_digits(below.trim()))
+  } else {
+    parse_decimal(unsigned)
+  }
+
+  if bottom == 0 { fail ParseError.zero_denominator }
+  reduced(if signed.starts_with("-") { -top } else { top }, bottom) catch _ {
+    fail ParseError.overflow
+  }
+}
+
+// Returns the decimal's digits and the power of ten that divides them.
+fn parse_decimal(text: Str) -> (i128, i128) {
+  (whole, after_point) = text.cut('.')
+  places = after_point else ""
+  (parse_digits("{whole}{places}"), parse_digits("1" + "0".repeat(places.size)))
+}
+
+fn parse_digits(text: Str) -> i128 {
+  if text.is_empty() or not text.bytes.all(byte => byte.is_digit()) { fail ParseError.malformed }
+  i128.parse(text) catch _ { fail ParseError.overflow }
+}
+
+pub Fraction is Shown {
+  fn text(self) -> Text {
+    if @denominator == 1 { "{@numerator}" } else { "{@numerator}/{@denominator}" }
+  }
+}

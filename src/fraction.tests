@@ -1,0 +1,45 @@
+test "whole numbers, fractions and decimals are read exactly, in lowest terms" {
+  (typed, shown) = each(
+    ("7", "7"),
+    ("+7", "7"),
+    ("-0", "0"),
+    ("0/5", "0"),
+    (" -6 / 16 ", "-3/8"),
+    ("0.125", "1/8"),
+    ("-.5", "-1/2"),
+    ("2.", "2"),
+    ("0.333", "333/1000"),
+    ("-9223372036854775807", "-9223372036854775807"),
+    ("10000000000000000000/30000000000000000000", "1/3"),
+  )
+  expect "{parse(typed)}" == shown
+}
+
+test "text that isn't a fraction is refused" {
+  typed =
+    each("", "-", ".", "--1", "-+1", "1/", "/2", "1/-2", "1/2/3", "1.5/2", "1.2.3", "1e3", "½")
+  expect parse(typed) fails ParseError.malformed
+}
+
+expect parse("1/0") fails ParseError.zero_denominator
+
+test "a number that doesn't fit is an overflow" {
+  typed = each(
+    "9223372036854775808",
+    "-9223372036854775808",
+    "1/9223372036854775808",
+    "0.33333333333333333333",
+    "9".repeat(50),
+  )
+  expect parse(typed) fails ParseError.overflow
+}
+
+test "a fraction reads back from its text, in lowest terms" (top: Numerator, bottom: Denominator) {
+  value = reduced(top, bottom)
+  expect value.numerator.gcd(value.denominator) == 1
+  expect parse("{value}") == value
+}
+
+test "no text makes the parser panic" (text: Text) {
+  _ = parse(text) catch _ { zero }
+}

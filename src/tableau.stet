@@ -1,0 +1,29 @@
+// The Butcher tableau of an explicit Runge-Kutta method.
+import ./fraction { Fraction }
+
+// Each stage has a row of a, with a cell for each earlier stage, so the first row is empty. The
+// weights b have a cell for every stage, which makes them the last row of the same triangle.
+pub type Tableau { pub readonly rows: List<List<Fraction>> } where is_triangle(rows)
+
+// Both positions count from 0.
+pub data Cell { row: Size, column: Size }
+
+fn is_triangle(rows: [List<Fraction>]) -> Bool {
+  rows.size >= 2 and every row in 0..rows.size { rows[row].size == row }
+}
+
+// Returns none unless there's at least one stage, and every row has the right length.
+pub fn Tableau.from_rows(take rows: List<List<Fraction>>) -> Tableau? {
+  if is_triangle(rows) { Tableau { rows } } else { none }
+}
+
+pub fn Tableau.stages(self) -> Size { @rows.size - 1 }
+
+pub fn Tableau.at(self, cell: Cell) -> Fraction { @rows[cell.row][cell.column] }
+
+// Returns a textbook's name for the cell, such as a31 or b2.
+pub fn Tableau.name_of(self, cell: Cell) -> Text {
+  (row, column) = (cell.row + 1, cell.column + 1)
+  if cell.row == @stages() { return "b{column}" }
+  if row < 10 { "a{row}{column}" } else { "a{row},{column}" }
+}

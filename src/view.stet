@@ -1,0 +1,11 @@
+// What the screen shows, and what each key does.
+import extra/term_ui as ui
+import ./app { App }
+
+// This runs again after every key, so it changes the state only inside a handler.
+pub fn show(edit app: App) {
+  for row in app.tableau.rows { ui.label(row.map(value => "{value}".pad_start(6)).join("")) }
+  ui.spacer()
+  if ui.is_pressed(:char('q'), help: "quit") { ui.quit() }
+  ui.key_help()
+}
