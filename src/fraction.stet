@@ -1,5 +1,6 @@
 // Exact fractions whose parts fit in 63 bits. A result that doesn't fit is an Overflow, and is
 // never rounded or wrapped.
+import ./exact { Exact, product, same, sum }
 
 // The lowest Int is left out, so that the range is the same on both sides of zero.
 type Numerator = Int where it > Int.min_value()
@@ -17,6 +18,34 @@ pub table ParseError | message: Str {
 }
 
 pub const zero = Fraction { numerator: 0, denominator: 1 }
+pub const one = Fraction { numerator: 1, denominator: 1 }
+
+pub spec fn Fraction.value(self) -> Exact { Exact { top: @numerator, bottom: @denominator } }
+
+spec fn fits(x: Exact) -> Bool { -(1 << 63) < x.top < 1 << 63 and x.bottom < 1 << 63 }
+
+pub fn Fraction.add(self, other: Fraction) -> Fraction {
+  claim if succeeds { same(result.value(), sum(@value(), other.value())) }
+  claim if fits(sum(@value(), other.value())) { succeeds }
+
+  reduced(
+    i128(@numerator) * other.denominator + i128(other.numerator) * @denominator,
+    i128(@denominator) * other.denominator,
+  )
+}
+
+pub fn Fraction.multiply(self, other: Fraction) -> Fraction {
+  claim if succeeds { same(result.value(), product(@value(), other.value())) }
+  claim if fits(product(@value(), other.value())) { succeeds }
+
+  reduced(i128(@numerator) * other.numerator, i128(@denominator) * other.denominator)
+}
+
+pub fn Fraction.equals(self, other: Fraction) -> Bool {
+  claim result == same(@value(), other.value())
+
+  i128(@numerator) * other.denominator == i128(other.numerator) * @denominator
+}
 
 fn gcd(a: i128, b: i128) -> i128 {
   require a >= 0, b > 0
@@ -28,6 +57,11 @@ fn gcd(a: i128, b: i128) -> i128 {
 // Fails only if the fraction is still too large in lowest terms.
 fn reduced(numerator: i128, denominator: i128) -> Fraction {
   require numerator > i128.min_value(), denominator > 0
+  claim if succeeds {
+    same(result.value(), Exact { top: numerator, bottom: denominator })
+  }
+
+  claim if fits(Exact { top: numerator, bottom: denominator }) { succeeds }
 
   divisor = gcd(numerator.abs(), denominator)
   (top, bottom) = (numerator / divisor, denominator / divisor)

@@ -43,3 +43,27 @@ test "a fraction reads back from its text, in lowest terms" (top: Numerator, bot
 test "no text makes the parser panic" (text: Text) {
   _ = parse(text) catch _ { zero }
 }
+
+test "sums and products are exact" {
+  expect parse("1/6").add(parse("1/3")) == parse("1/2")
+  expect parse("-1/2").add(parse("1/2")) == zero
+  expect parse("-2/3").multiply(parse("9/4")) == parse("-3/2")
+  expect not parse("0.333333333333333333").equals(parse("1/3"))
+}
+
+test "a result that doesn't fit is an overflow" {
+  largest = parse("9223372036854775807")
+  expect largest.add(one) fails Overflow {}
+  expect parse("-9223372036854775807").add(parse("-1")) fails Overflow {}
+  expect parse("1/4294967296").multiply(parse("1/4294967296")) fails Overflow {}
+}
+
+test "a result that fits once it's reduced isn't an overflow" {
+  expect parse("9223372036854775807/2").multiply(parse("2/9223372036854775807")) == one
+  expect parse("1/9223372036854775807").add(parse("9223372036854775806/9223372036854775807")) == one
+}
+
+test "no sum or product panics" (x: Fraction, y: Fraction) {
+  _ = x.add(y) catch Overflow {} { zero }
+  _ = x.multiply(y) catch Overflow {} { zero }
+}

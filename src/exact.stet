@@ -1,0 +1,18 @@
+// Rational numbers of any size, as claims describe them. Nothing here is reduced or can overflow,
+// and none of it runs.
+
+pub spec data Exact { top: Int, bottom: Int }
+
+pub spec fn whole(number: Int) -> Exact { Exact { top: number, bottom: 1 } }
+
+pub spec fn sum(x: Exact, y: Exact) -> Exact {
+  Exact { top: x.top * y.bottom + y.top * x.bottom, bottom: x.bottom * y.bottom }
+}
+
+pub spec fn product(x: Exact, y: Exact) -> Exact {
+  Exact { top: x.top * y.top, bottom: x.bottom * y.bottom }
+}
+
+pub spec fn same(x: Exact, y: Exact) -> Bool {
+  x.bottom > 0 and y.bottom > 0 and x.top * y.bottom == y.top * x.bottom
+}
