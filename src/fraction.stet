@@ -20,6 +20,8 @@ pub table ParseError | message: Str {
 pub const zero = Fraction { numerator: 0, denominator: 1 }
 pub const one = Fraction { numerator: 1, denominator: 1 }
 
+pub fn one_over(denominator: Denominator) -> Fraction { Fraction { numerator: 1, denominator } }
+
 pub spec fn Fraction.value(self) -> Exact { Exact { top: @numerator, bottom: @denominator } }
 
 spec fn fits(x: Exact) -> Bool { -(1 << 63) < x.top < 1 << 63 and x.bottom < 1 << 63 }

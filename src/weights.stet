@@ -1,0 +1,88 @@
+// Elementary weights, which are the sums that the order conditions are about.
+import ./exact { Exact, product, replace_in_product, replace_in_sum, same, sum, whole }
+import ./fraction { Fraction }
+import ./tableau { Tableau }
+import ./trees { Tree }
+
+// Returns the sum of row[j] * values[j] over the first `count` cells.
+spec fn exact_dot(row: [Fraction], values: [Exact], count: Int) -> Exact {
+  require 0 <= count <= row.size, count <= values.size
+
+  if count == 0 { return whole(0) }
+  sum(exact_dot(row, values, count - 1), product(row[count - 1].value(), values[count - 1]))
+}
+
+// Butcher's rule. A leaf weighs 1 at every stage, and each branch multiplies the weight at stage i
+// by the sum over j of a[i][j] times the branch's own weight at stage j.
+spec fn exact_stage_weights(tableau: Tableau, tree: Tree) -> [Exact] {
+  claim result.size == tableau.stages()
+
+  :graft(trunk, branch) = tree else return range_list(0, tableau.stages()).map(_ => whole(1))
+  (own, below) = (exact_stage_weights(tableau, trunk), exact_stage_weights(tableau, branch))
+  range_list(0, tableau.stages()).map(i => product(own[i], exact_dot(tableau.rows[i], below, i)))
+}
+
+// The elementary weight is the sum over i of b[i] times the tree's weight at stage i.
+pub spec fn exact_weight(tableau: Tableau, tree: Tree) -> Exact {
+  exact_dot(tableau.rows[tableau.stages()], exact_stage_weights(tableau, tree), tableau.stages())
+}
+
+spec fn all_same(values: [Fraction], exact: [Exact]) -> Bool {
+  values.size == exact.size and every i in 0..values.size { same(values[i].value(), exact[i]) }
+}
+
+// `exact` is what the values stand for.
+fn dot(row: [Fraction], values: [Fraction], exact: ProofOnly<List<Exact>>) -> Fraction {
+  require row.size <= values.size
+  proved require all_same(values, exact)
+  claim if succeeds { same(result.value(), exact_dot(row, exact, row.size)) }
+
+  var total = fraction.zero
+  for j, coefficient in row {
+    invariant same(total.value(), exact_dot(row, exact, j))
+
+    term = coefficient.multiply(values[j])
+    next = total.add(term)
+    spec cell = coefficient.value()
+    spec so_far = exact_dot(row, exact, j)
+    proof replace_in_product(term.value(), cell, values[j].value(), cell, exact[j])
+    proof replace_in_sum(next.value(), total.value(), term.value(), so_far, product(cell, exact[j]))
+    total = next
+  }
+
+  total
+}
+
+fn stage_weights(tableau: Tableau, tree: Tree) -> List<Fraction> {
+  claim if succeeds { all_same(result, exact_stage_weights(tableau, tree)) }
+
+  :graft(trunk, branch) = tree else return List.filled(tableau.stages(), fraction.one)
+  (own, below) = (stage_weights(tableau, trunk), stage_weights(tableau, branch))
+  var weights = List<Fraction>()
+  for i in 0..tableau.stages() {
+    invariant all_same(weights, exact_stage_weights(tableau, tree)[..i])
+
+    factor = dot(tableau.rows[i], below, proof_only(exact_stage_weights(tableau, branch)))
+    weight = own[i].multiply(factor)
+    spec exact_factor = exact_dot(tableau.rows[i], exact_stage_weights(tableau, branch), i)
+    spec exact_own = exact_stage_weights(tableau, trunk)[i]
+    proof replace_in_product(
+      weight.value(),
+      own[i].value(),
+      factor.value(),
+      exact_own,
+      exact_factor,
+    )
+    weights.push(weight)
+  }
+
+  weights
+}
+
+// Fails with Overflow if any sum or product along the way doesn't fit.
+pub fn elementary_weight(tableau: Tableau, tree: Tree) -> Fraction {
+  claim if succeeds { same(result.value(), exact_weight(tableau, tree)) }
+
+  weights = stage_weights(tableau, tree)
+  dot(tableau.rows[tableau.stages()], weights, proof_only(exact_stage_weights(tableau, tree)))
+}
