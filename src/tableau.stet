@@ -21,6 +21,26 @@ pub fn Tableau.stages(self) -> Size { @rows.size - 1 }
 
 pub fn Tableau.at(self, cell: Cell) -> Fraction { @rows[cell.row][cell.column] }
 
+pub fn Tableau.nearest_cell(self, row: Int, column: Int) -> Cell {
+  claim result.column < result.row < @rows.size
+
+  nearest_row = row.clamp(1, @stages())
+  Cell { row: nearest_row, column: column.clamp(0, nearest_row - 1) }
+}
+
+// Returns c for this stage, which is the sum of its row. Fails with Overflow if that doesn't fit.
+pub fn Tableau.node(self, stage: Size) -> Fraction {
+  var total = fraction.zero
+  for value in @rows[stage] { total = total.add(value) }
+  total
+}
+
+pub fn Tableau.with_cell(self, cell: Cell, value: Fraction) -> Tableau {
+  var rows = copy @rows
+  rows[cell.row][cell.column] = value
+  Tableau { rows }
+}
+
 // Returns a textbook's name for the cell, such as a31 or b2.
 pub fn Tableau.name_of(self, cell: Cell) -> Text {
   (row, column) = (cell.row + 1, cell.column + 1)

@@ -1,11 +1,81 @@
 // What the screen shows, and what each key does.
 import extra/term_ui as ui
+import extra/tui { Style }
 import ./app { App }
+import ./fraction
+import ./grid_view
 
 // This runs again after every key, so it changes the state only inside a handler.
 pub fn show(edit app: App) {
-  for row in app.tableau.rows { ui.label(row.map(value => "{value}".pad_start(6)).join("")) }
-  ui.spacer()
-  if ui.is_pressed(:char('q'), help: "quit") { ui.quit() }
-  ui.key_help()
+  ui.intercept_keys(event => {
+    if event is :key(_, _) { app.notice = none }
+    false
+  })
+
+  ui.with_size((_, rows) => {
+    title_line(app)
+    grid_height = min(grid_view.height(app.analysis.tableau), max(rows * 2 / 5, 1))
+    ui.row(height: :fixed(grid_height), padding: (1, 0), () => {
+      ui.canvas((edit frame) => grid_view.draw(edit frame, app.analysis.tableau, app.cursor))
+    })
+
+    ui.spacer()
+    if app.mode is :browsing { editing_keys(edit app) }
+    bottom_lines(edit app)
+  })
+}
+
+fn title_line(app: App) {
+  ui.label(" Order {app.analysis.verdict.order}", style: Style { bold: true })
+}
+
+fn editing_keys(edit app: App) {
+  if ui.is_pressed(:up) { app.move_cursor(-1, 0) }
+  if ui.is_pressed(:down) { app.move_cursor(1, 0) }
+  if ui.is_pressed(:left) { app.move_cursor(0, -1) }
+  if ui.is_pressed(:right) { app.move_cursor(0, 1) }
+  if ui.is_pressed(:enter) { app.start_typing("{app.analysis.tableau.at(app.cursor)}") }
+  if ui.is_pressed(:delete) or ui.is_pressed(:backspace) { app.set_cell(fraction.zero) }
+  for first in "0123456789+-.".chars {
+    if ui.is_pressed(:char(first)) { app.start_typing("{first}") }
+  }
+
+  if ui.is_pressed(:char('q')) { ui.quit() }
+}
+
+fn bottom_lines(edit app: App) {
+  name = app.analysis.tableau.name_of(app.cursor)
+  if app.mode is :typing {
+    ui.row(() => {
+      ui.label(" {name} = ", style: Style { bold: true })
+      ui.autofocus("cell")
+      if ui.text_input("cell", edit app.draft) { app.finish_typing() }
+    })
+
+    if ui.is_pressed(:escape) { app.mode = :browsing }
+  } else {
+    ui.styled_text(
+      runs: [
+        tui.Run {
+          text: " {name} = {app.analysis.tableau.at(app.cursor)}",
+          style: Style { bold: true },
+        },
+        tui.Run {
+          text: "   Arrows move. Type a fraction to change it.",
+          style: Style { dim: true },
+        },
+      ],
+      wraps: false,
+    )
+  }
+
+  match app.notice {
+    some(:news(text)) => ui.text(" {text}", style: Style { color: :green })
+    some(:problem(text)) => ui.text(" {text}", style: Style { color: :red, bold: true })
+    none => ui.label(key_help(app), style: Style { dim: true })
+  }
+}
+
+fn key_help(app: App) -> Str {
+  if app.mode is :typing { " Enter accept  Esc cancel" } else { " q quit" }
 }

@@ -1,8 +1,90 @@
 // A Session runs the view with no terminal.
-import ./methods { Method }
+import extra/tui { Frame }
+import ./methods { Method, written }
+import ./tableau { Tableau }
 
-test "the screen shows the table and the keys" {
-  var app = App.new(Method.classic.tableau()), session = ui.Session.new((80, 24))
-  frame = session.render((edit provider) => with ui.View = edit provider { show(edit app) })
-  expect frame.text().contains("1/6   1/3   1/3   1/6") and frame.text().contains("quit")
+const up = "\x1b[A"
+const down = "\x1b[B"
+const right = "\x1b[C"
+const left = "\x1b[D"
+const delete = "\x1b[3~"
+const escape = "\x1b"
+
+type Editor { app: App, session: ui.Session, frame: Frame }
+
+fn open(tableau: Tableau, size: (Int, Int) = (80, 24)) -> Editor {
+  var editor = Editor {
+    app: App.new(tableau),
+    session: ui.Session.new(size),
+    frame: Frame.new(size),
+  }
+
+  editor.press("")
+  editor
+}
+
+fn Editor.press(edit self, keys: Str) {
+  @session.send_keys(keys, uses_alt: false)
+  @frame = @session.render((edit provider) => with ui.View = edit provider { show(edit @app) })
+}
+
+// Wherever the screen has a run of spaces or a line break, `text` has one space.
+fn Editor.shows(self, text: Str) -> Bool { @frame.text().words().list().join(" ").contains(text) }
+
+fn after(method: Method, keys: Str) -> Editor {
+  var editor = open(method.tableau())
+  editor.press(keys)
+  editor
+}
+
+test "the table is laid out as in a textbook" {
+  expect after(:classic, "").frame.text().lines()[1..7].map(line => line.trim_end()) == [
+    "   0 │",
+    " 1/2 │ 1/2",
+    " 1/2 │   0  1/2",
+    "   1 │   0    0    1",
+    " ────┼────────────────────",
+    "     │ 1/6  1/3  1/3  1/6",
+  ]
+}
+
+test "the cursor stays inside the triangle" {
+  expect after(:classic, up + left + right).shows("a21 = 1/2")
+  expect after(:classic, down.repeat(9) + right.repeat(9)).shows("b4 = 1/6")
+  expect after(:classic, down.repeat(9) + right.repeat(9) + up).shows("a43 = 1")
+}
+
+test "a whole table can be typed in one go, and the nodes and the order follow" {
+  editor = after(:kutta, "1\r.25\r1/4\r1/6\r1/6\r4/6\r")
+  expect editor.app.analysis.tableau == Method.shu_osher.tableau()
+  expect editor.shows("1/2 │ 1/4 1/4") and editor.shows("Order 3")
+  expect after(:classic, "1/3\r").shows("Order 1")
+}
+
+test "Enter edits the value that's there, Delete zeroes it and Esc changes nothing" {
+  expect after(:midpoint, "\r5\r").app.analysis.tableau == written(["1/25", "0 1"])
+  expect after(:midpoint, delete).app.analysis.tableau == written(["0", "0 1"])
+  expect after(:midpoint, "7" + escape).app.analysis.tableau == Method.midpoint.tableau()
+}
+
+test "text that's refused stays on the screen, to be corrected" {
+  var editor = after(:midpoint, "1/0\r")
+  expect editor.shows("a21 = 1/0") and editor.shows("A denominator can't be 0.")
+  expect editor.app.analysis.tableau == Method.midpoint.tableau()
+  editor.press("\x7f3\r")
+  expect editor.app.analysis.tableau == written(["1/3", "0 1"]) and not editor.shows("denominator")
+  expect after(:midpoint, "99999999999999999999\r").shows("Overflow")
+  expect not after(:midpoint, "1q").session.has_quit()
+}
+
+test "a node that overflows says so" {
+  expect open(written(["0", "9223372036854775807 1", "1 0 0"])).shows("overflow │")
+}
+
+test "a table that doesn't fit scrolls to the cursor" {
+  var editor = open(Method.dormand_prince.tableau(), (40, 12))
+  expect editor.shows("↓") and editor.shows("→") and not editor.shows("11/84")
+  editor.press(down.repeat(5) + right.repeat(5))
+  expect editor.shows("↑") and editor.shows("←")
+  expect ui.highlighted_text(editor.frame).contains("11/84")
 }

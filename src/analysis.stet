@@ -1,0 +1,13 @@
+// A tableau with all that has been worked out about it, so that drawing the screen is quick.
+import ./conditions { Verdict }
+import ./tableau { Tableau }
+
+pub type Analysis { pub readonly tableau: Tableau, pub readonly verdict: Verdict }
+  // The verdict is never one that belongs to another table.
+  claim @verdict == conditions.judge(@tableau)
+
+pub fn Analysis.of(take tableau: Tableau) -> Analysis {
+  claim result.tableau == old tableau
+
+  Analysis { verdict: conditions.judge(tableau), tableau }
+}
