@@ -1,5 +1,6 @@
 // The editor's state, and what each command does to it. This module knows nothing about the screen.
 import ./analysis { Analysis }
+import ./conditions { Condition }
 import ./fraction
 import ./tableau { Cell, Tableau }
 
@@ -11,6 +12,8 @@ pub type Notice = news(Text) | problem(Text)
 pub type App {
   pub readonly analysis: Analysis,
   pub readonly cursor: Cell = Cell { row: 1, column: 0 },
+  // A position in the list of conditions.
+  pub selected: Size = 0,
   pub mode: Mode = :browsing,
   // What has been typed for the cell under the cursor, while the mode is `typing`.
   pub draft: Text = "",
@@ -23,6 +26,26 @@ pub fn App.new(take tableau: Tableau) -> App { App { analysis: Analysis.of(table
 // The cursor stops at the edges of the triangle.
 pub fn App.move_cursor(edit self, rows: Int, columns: Int) {
   @cursor = @analysis.tableau.nearest_cell(@cursor.row + rows, @cursor.column + columns)
+}
+
+pub fn App.selected_condition(self) -> Condition { @analysis.verdict.conditions[@selected] }
+
+pub fn App.move_selection(edit self, by: Int) {
+  @selected = (@selected + by).clamp(0, @analysis.verdict.conditions.size - 1)
+}
+
+// Selects the next condition that doesn't hold, going on from the top after the last one.
+pub fn App.select_next_failure(edit self) {
+  listed = @analysis.verdict.conditions
+  for step in 1..=listed.size {
+    position = (@selected + step) % listed.size
+    if listed[position].outcome is not :holds {
+      @selected = position
+      return
+    }
+  }
+
+  @notice = :news("All {listed.size} conditions hold.")
 }
 
 pub fn App.start_typing(edit self, take text: Text) {

@@ -1,6 +1,6 @@
 // Explains a condition to a student, by its formula, the cells that it involves and its tree.
 import ./conditions { max_order }
-import ./tableau { Cell }
+import ./tableau { Cell, Tableau }
 import ./trees { Tree }
 
 // Each node that has branches gets a summation index. They're given out depth first.
@@ -39,6 +39,10 @@ pub fn cells_involved(tree: Tree, stages: Size) -> List<Cell> {
   add_cells_below(tree, stages, edit cells)
   for column in tree.height()..stages { cells.add(Cell { row: stages, column }) }
   cells.keys().sorted_by(cell => (cell.row, cell.column))
+}
+
+pub fn cell_names(tableau: Tableau, tree: Tree) -> List<Text> {
+  cells_involved(tree, tableau.stages()).map(cell => tableau.name_of(cell))
 }
 
 // The root of this subtree can be at any stage before `end`.

@@ -1,15 +1,13 @@
 import ./fraction { one }
 import ./methods { Method }
-import ./tableau { Tableau }
 import ./weights { elementary_weight }
 
 fn tree_for(text: Str) -> Tree {
   trees.up_to(5).first_where(tree => formula(tree) == text) else panic("no such formula")
 }
 
-fn cell_names(text: Str, method: Method) -> Text {
-  tableau = method.tableau()
-  cells_involved(tree_for(text), tableau.stages()).map(cell => tableau.name_of(cell)).join(" ")
+fn cells_of(text: Str, method: Method) -> Text {
+  cell_names(method.tableau(), tree_for(text)).join(" ")
 }
 
 test "the formulas are the textbook's" {
@@ -35,10 +33,10 @@ test "the formulas are the textbook's" {
 }
 
 test "a condition names its cells, in reading order" {
-  expect cell_names("Σ bi", :classic) == "b1 b2 b3 b4"
-  expect cell_names("Σ bi ci", :kutta) == "a21 a31 a32 b2 b3"
-  expect cell_names("Σ bi aij ajk ck", :classic) == "a21 a32 a43 b4"
-  expect cell_names("Σ bi aij ajk akl cl", :classic) == ""
+  expect cells_of("Σ bi", :classic) == "b1 b2 b3 b4"
+  expect cells_of("Σ bi ci", :kutta) == "a21 a31 a32 b2 b3"
+  expect cells_of("Σ bi aij ajk ck", :classic) == "a21 a32 a43 b4"
+  expect cells_of("Σ bi aij ajk akl cl", :classic) == ""
 }
 
 // Where every cell is positive, no terms cancel, so doubling a cell changes each sum that it's in.
@@ -54,6 +52,15 @@ test "a cell is listed exactly when changing it can change the sum" {
         changed = elementary_weight(Tableau.from_rows(rows) else panic("not a triangle"), tree)
         expect cells_involved(tree, stages).has(Cell { row, column }) == (changed != usual)
       }
+    }
+  }
+}
+
+test "the cells that a condition involves in one row are side by side" {
+  stages = each(1..=9)
+  for tree in trees.up_to(5) {
+    for row in cells_involved(tree, stages).chunks_by(cell => cell.row) {
+      expect row[row.size - 1].column - row[0].column == row.size - 1
     }
   }
 }

@@ -10,8 +10,15 @@ const margin = Style { dim: true }
 // Returns how many lines the whole tableau takes.
 pub fn height(tableau: Tableau) -> Size { tableau.stages() + 2 }
 
-// A tableau that's larger than the frame scrolls, to keep the cursor in view.
-pub fn draw(edit frame: Frame, tableau: Tableau, cursor: Cell) {
+// A tableau that's larger than the frame scrolls, to keep the cursor in view. The `marked` cells
+// are underlined, in the given color.
+pub fn draw(
+  edit frame: Frame,
+  tableau: Tableau,
+  cursor: Cell,
+  marked: Set<Cell>,
+  color: tui.Color,
+) {
   stages = tableau.stages()
   nodes = List.filled_by(stages, stage => node_text(tableau, stage))
   rule_column = (nodes.map(node => node.size).max() else panic("there's always a stage")) + 1
@@ -27,9 +34,14 @@ pub fn draw(edit frame: Frame, tableau: Tableau, cursor: Cell) {
     node: Str = if row < stages { nodes[row] } else { "" }
     frame.put(-left, line, "{node} │".pad_start(rule_column + 1), margin)
     for column, value in values {
-      text = " {value} "
-      style = Style { reverse: Cell { row, column } == cursor }
-      frame.put(ends[column] + 1 - text.size - left, line, text, style)
+      (cell, text) = (Cell { row, column }, "{value}")
+      start = ends[column] - text.size - left
+      style = if marked.has(cell) { Style { color, underline: true } } else { Style {} }
+      if cell == cursor {
+        frame.put(start - 1, line, " {text} ", Style { reverse: true })
+      }
+
+      frame.put(start, line, text, Style { ..style, reverse: cell == cursor })
     }
   }
 

@@ -2,6 +2,8 @@
 import extra/term_ui as ui
 import extra/tui { Style }
 import ./app { App }
+import ./conditions_view
+import ./explain
 import ./fraction
 import ./grid_view
 
@@ -14,19 +16,36 @@ pub fn show(edit app: App) {
 
   ui.with_size((_, rows) => {
     title_line(app)
-    grid_height = min(grid_view.height(app.analysis.tableau), max(rows * 2 / 5, 1))
-    ui.row(height: :fixed(grid_height), padding: (1, 0), () => {
-      ui.canvas((edit frame) => grid_view.draw(edit frame, app.analysis.tableau, app.cursor))
-    })
+    grid(app, max_rows: max(rows * 2 / 5, 1))
 
-    ui.spacer()
+    // These come before the page, so that the arrows move the cursor and not the page's list.
     if app.mode is :browsing { editing_keys(edit app) }
+    ui.separator()
+    conditions_page(edit app)
     bottom_lines(edit app)
   })
 }
 
 fn title_line(app: App) {
-  ui.label(" Order {app.analysis.verdict.order}", style: Style { bold: true })
+  ui.label(" {conditions_view.order_text(app.analysis.verdict)}", style: Style { bold: true })
+}
+
+// The cells that the selected condition involves are marked.
+fn grid(app: App, max_rows: Size) {
+  (tableau, condition) = (app.analysis.tableau, app.selected_condition())
+  marked = Set.of(explain.cells_involved(condition.tree, tableau.stages()))
+  color = conditions_view.color_of(condition.outcome)
+  ui.row(height: :fixed(min(grid_view.height(tableau), max_rows)), padding: (1, 0), () => {
+    ui.canvas((edit frame) => grid_view.draw(edit frame, tableau, app.cursor, marked, color))
+  })
+}
+
+fn conditions_page(edit app: App) {
+  app.selected = conditions_view.show(app.analysis, app.selected)
+  if app.mode is not :browsing { return }
+  if ui.is_pressed(:char('j')) { app.move_selection(1) }
+  if ui.is_pressed(:char('k')) { app.move_selection(-1) }
+  if ui.is_pressed(:char('n')) { app.select_next_failure() }
 }
 
 fn editing_keys(edit app: App) {
@@ -77,5 +96,9 @@ fn bottom_lines(edit app: App) {
 }
 
 fn key_help(app: App) -> Str {
-  if app.mode is :typing { " Enter accept  Esc cancel" } else { " q quit" }
+  if app.mode is :typing {
+    " Enter accept  Esc cancel"
+  } else {
+    " j/k select  n next failure  q quit"
+  }
 }

@@ -88,3 +88,57 @@ test "a table that doesn't fit scrolls to the cursor" {
   expect editor.shows("↑") and editor.shows("←")
   expect ui.highlighted_text(editor.frame).contains("11/84")
 }
+
+fn Editor.underlined(self) -> List<Text> {
+  runs = @frame.runs()[1..=grid_view.height(@app.analysis.tableau)].flat_map(line => line)
+  runs.filter(run => run.style.underline).map(run => run.text)
+}
+
+test "a failed condition shows its required value, its actual value and its cells" {
+  editor = after(:kutta, "n")
+  lines = editor.frame.text().lines()
+  at = lines.find_where(line => line.contains("✗")) else panic("nothing failed")
+  expect lines[at].starts_with(" ✗   4    Σ bi ci aij cj       1/8       1/6 ")
+  expect lines[at + 1].starts_with("          cells: a21 a31 a32 b3  ")
+  expect editor.underlined() == ["1/2", "-1", "2", "1/6"]
+  expect after(:euler, "").shows("cells: none, since this sum needs 2 stages")
+}
+
+test "every failed condition can be read in full, however long its value or its list of cells" {
+  var editor = open(Method.dormand_prince.tableau(), (each(60, 80), 24))
+  editor.press("1/10007\r")
+  for condition in copy editor.app.analysis.verdict.conditions {
+    // Spaces are left out, since a value or a list may wrap, and the tree may be beside it.
+    rows = editor.frame.text()
+      .lines()
+      .map(line => line.char_list().first_items(70).map(char => "{char}").join(""))
+    screen = rows.join("").replace(" ", "").replace("┃", "").replace("│", "")
+    if condition.outcome is :differs(actual) {
+      cells =
+        conditions_view.cells_text(editor.app.analysis.tableau, condition.tree).replace(" ", "")
+      expect screen.contains("{condition.required}{actual}cells:{cells}")
+    }
+
+    editor.press("j")
+  }
+}
+
+test "an overflow is reported in the title and on its condition" {
+  editor = open(written(["1/2", "-1 2", "4294967296 0 0", "1/6 2/3 1/6 0"]))
+  expect editor.shows("Order 2 (overflow: order 3 is undecided)")
+  expect editor.shows("! 3 Σ bi ci² 1/3 overflow, so not checked")
+}
+
+test "n goes round the conditions that don't hold" {
+  expect after(:classic, "n").app.selected == 8
+  expect after(:classic, "n".repeat(10)).app.selected == 8
+  expect after(:classic, "nkk").app.selected == 6
+  expect after(:classic, "k" + down).app.selected == 0
+  expect after(:classic, "j".repeat(20)).app.selected == 16
+  expect after(:butcher, "n").shows("All 17 conditions hold.")
+}
+
+test "a long row of cells is written as a range" {
+  lines = List.filled_by(8, row => "1 ".repeat(row + 1))
+  expect open(written(lines)).shows("cells: b1…b8")
+}
