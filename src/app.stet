@@ -4,10 +4,13 @@ import ./conditions { Condition }
 import ./fraction
 import ./tableau { Cell, Tableau }
 
-pub type Mode = browsing | typing
+pub type Mode = browsing | typing | choosing_method(highlighted: Size)
 
 // A message that stays until the next key.
 pub type Notice = news(Text) | problem(Text)
+
+// The screen copies the App for each key, so the tables in its history are shared.
+type Version { tableau: Frozen<Tableau>, cursor: Cell }
 
 pub type App {
   pub readonly analysis: Analysis,
@@ -18,6 +21,9 @@ pub type App {
   // What has been typed for the cell under the cursor, while the mode is `typing`.
   pub draft: Text = "",
   pub notice: Notice? = none,
+  // The latest change is last in each.
+  undo_history: List<Version> = [],
+  redo_history: List<Version> = [],
 }
   claim @cursor.column < @cursor.row < @analysis.tableau.rows.size
 
@@ -71,5 +77,54 @@ pub fn App.finish_typing(edit self) {
 }
 
 pub fn App.set_cell(edit self, value: fraction.Fraction) {
-  @analysis = Analysis.of(@analysis.tableau.with_cell(@cursor, value))
+  @change_to(@analysis.tableau.with_cell(@cursor, value))
+}
+
+pub fn App.add_stage(edit self) {
+  @change_to(@analysis.tableau.with_extra_stage())
+  @cursor = @analysis.tableau.nearest_cell(@analysis.tableau.stages() - 1, 0)
+}
+
+pub fn App.remove_stage(edit self) {
+  if @analysis.tableau.without_last_stage() is some(smaller) {
+    @change_to(smaller)
+  } else {
+    @notice = :problem("A method needs at least one stage.")
+  }
+}
+
+pub fn App.change_to(edit self, take tableau: Tableau) {
+  if tableau == @analysis.tableau { return }
+  @undo_history.push(@version())
+  @redo_history.clear()
+  @restore(Version { tableau: Frozen.of(tableau), cursor: @cursor })
+}
+
+pub fn App.undo(edit self) {
+  earlier = @undo_history.pop() else {
+    @notice = :problem("There's nothing to undo.")
+    return
+  }
+
+  @redo_history.push(@version())
+  @restore(earlier)
+}
+
+pub fn App.redo(edit self) {
+  later = @redo_history.pop() else {
+    @notice = :problem("There's nothing to redo.")
+    return
+  }
+
+  @undo_history.push(@version())
+  @restore(later)
+}
+
+fn App.version(self) -> Version {
+  Version { tableau: Frozen.of(@analysis.tableau), cursor: @cursor }
+}
+
+fn App.restore(edit self, version: Version) {
+  @analysis = Analysis.of(version.tableau)
+  @cursor = @analysis.tableau.nearest_cell(version.cursor.row, version.cursor.column)
 }

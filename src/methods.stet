@@ -45,6 +45,10 @@ fn Method.rows(self) -> List<Str> {
 
 pub fn Method.tableau(self) -> Tableau { written(@rows()) }
 
+pub fn recognize(tableau: Tableau) -> Method? {
+  Method.all.first_where(method => method.tableau() == tableau)
+}
+
 // Builds a tableau that's written in the source, from the second row of a down to b.
 pub fn written(lines: [Str]) -> Tableau {
   var rows: List<List<fraction.Fraction>> = [[]]

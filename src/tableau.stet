@@ -47,3 +47,22 @@ pub fn Tableau.name_of(self, cell: Cell) -> Text {
   if cell.row == @stages() { return "b{column}" }
   if row < 10 { "a{row}{column}" } else { "a{row},{column}" }
 }
+
+// Adds a last stage whose cells and weight are 0, so the method gives the same steps as before.
+pub fn Tableau.with_extra_stage(self) -> Tableau {
+  claim result.stages() == @stages() + 1
+
+  var rows = copy @rows
+  rows[@stages()].push(fraction.zero)
+  rows.insert(@stages(), List.filled(@stages(), fraction.zero))
+  Tableau { rows }
+}
+
+// Returns none if there's only one stage.
+pub fn Tableau.without_last_stage(self) -> Tableau? {
+  last = @stages() - 1
+  if last == 0 { return none }
+  var rows = copy @rows[..last]
+  rows.push(copy @rows[@stages()][..last])
+  Tableau { rows }
+}

@@ -6,6 +6,7 @@ import ./conditions_view
 import ./explain
 import ./fraction
 import ./grid_view
+import ./methods { Method }
 
 // This runs again after every key, so it changes the state only inside a handler.
 pub fn show(edit app: App) {
@@ -24,10 +25,23 @@ pub fn show(edit app: App) {
     conditions_page(edit app)
     bottom_lines(edit app)
   })
+
+  if app.mode is :choosing_method(highlighted) { method_dialog(edit app, highlighted) }
 }
 
 fn title_line(app: App) {
-  ui.label(" {conditions_view.order_text(app.analysis.verdict)}", style: Style { bold: true })
+  tableau = app.analysis.tableau
+  stages = tableau.stages().with_noun("stage", "stages")
+  name: Text = if methods.recognize(tableau) is some(known) {
+    "{known.title}, {stages}"
+  } else {
+    stages
+  }
+
+  ui.row(gap: 3, padding: (1, 0), () => {
+    ui.label(conditions_view.order_text(app.analysis.verdict), style: Style { bold: true })
+    ui.label(name)
+  })
 }
 
 // The cells that the selected condition involves are marked.
@@ -59,6 +73,11 @@ fn editing_keys(edit app: App) {
     if ui.is_pressed(:char(first)) { app.start_typing("{first}") }
   }
 
+  if ui.is_pressed(:char('a')) { app.add_stage() }
+  if ui.is_pressed(:char('x')) { app.remove_stage() }
+  if ui.is_pressed(:char('u')) { app.undo() }
+  if ui.is_pressed(:char('r')) { app.redo() }
+  if ui.is_pressed(:char('m')) { app.mode = :choosing_method(0) }
   if ui.is_pressed(:char('q')) { ui.quit() }
 }
 
@@ -99,6 +118,27 @@ fn key_help(app: App) -> Str {
   if app.mode is :typing {
     " Enter accept  Esc cancel"
   } else {
-    " j/k select  n next failure  q quit"
+    " j/k select  n next failure  m methods  a/x stages  u/r undo/redo  q quit"
   }
+}
+
+fn method_dialog(edit app: App, highlighted: Size) {
+  ui.dialog("methods", "Start from a well-known method", width: :fixed(40), () => {
+    count = Method.all.size
+    chosen = ui.list(
+      "methods",
+      count,
+      highlighted,
+      height: :fixed(count),
+      position => ui.label(" {Method.all[position].title}"),
+    )
+    app.mode = :choosing_method(chosen)
+    if ui.is_pressed(:enter, help: "load") {
+      app.change_to(Method.all[chosen].tableau())
+      app.mode = :browsing
+    }
+
+    if ui.is_pressed(:escape, help: "cancel") { app.mode = :browsing }
+    ui.key_help()
+  })
 }

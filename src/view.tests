@@ -142,3 +142,29 @@ test "a long row of cells is written as a range" {
   lines = List.filled_by(8, row => "1 ".repeat(row + 1))
   expect open(written(lines)).shows("cells: b1…b8")
 }
+
+test "stages are added and removed, down to one" {
+  editor = after(:heun, "a1/4\r1/4\r1/6\r1/6\r2/3\r")
+  expect editor.shows("Order 3 Shu-Osher, 3 stages")
+  expect after(:heun, down + right + "x").shows("b1 = 1/2")
+  expect after(:heun, "xx").shows("A method needs at least one stage.")
+}
+
+test "a well-known method is loaded from the menu" {
+  expect after(:classic, "m" + down + "\r").shows("Order 2 Midpoint, 2 stages")
+  expect after(:classic, "m" + down + escape).shows("Order 4 Classic Runge-Kutta, 4 stages")
+}
+
+test "every kind of change can be undone and redone" {
+  keys = each("7\r", delete, "a", "x", "m\r")
+  changed = after(:classic, keys).app.analysis.tableau
+  expect changed != Method.classic.tableau()
+  expect after(:classic, keys + "u").app.analysis.tableau == Method.classic.tableau()
+  expect after(:classic, keys + "ur").app.analysis.tableau == changed
+}
+
+test "undo returns to the cell that changed, and skips what changed nothing" {
+  expect after(:classic, "7\r0\r" + down + "u").shows("a21 = 1/2")
+  expect after(:classic, "u").shows("nothing to undo")
+  expect after(:classic, "7\ru8\rr").shows("nothing to redo")
+}
