@@ -1,13 +1,18 @@
 // A tableau with all that has been worked out about it, so that drawing the screen is quick.
 import ./conditions { Verdict }
+import ./stability { Stability }
 import ./tableau { Tableau }
 
-pub type Analysis { pub readonly tableau: Tableau, pub readonly verdict: Verdict }
+pub type Analysis {
+  pub readonly tableau: Tableau,
+  pub readonly verdict: Verdict,
+  pub readonly stability: Stability,
+}
   // The verdict is never one that belongs to another table.
   claim @verdict == conditions.judge(@tableau)
 
 pub fn Analysis.of(take tableau: Tableau) -> Analysis {
   claim result.tableau == old tableau
 
-  Analysis { verdict: conditions.judge(tableau), tableau }
+  Analysis { verdict: conditions.judge(tableau), stability: stability.of(tableau), tableau }
 }

@@ -6,6 +6,16 @@ import ./tableau { Cell, Tableau }
 
 pub type Mode = browsing | typing | choosing_method(highlighted: Size)
 
+pub table Page | title: Str {
+  conditions   | "Conditions"
+  stability    | "Stability"
+}
+
+// How many times the plots have been magnified.
+type Zoom = Int where -max_zoom <= it <= max_zoom
+
+const max_zoom = 100
+
 // A message that stays until the next key.
 pub type Notice = news(Text) | problem(Text)
 
@@ -17,6 +27,8 @@ pub type App {
   pub readonly cursor: Cell = Cell { row: 1, column: 0 },
   // A position in the list of conditions.
   pub selected: Size = 0,
+  pub page: Page = :conditions,
+  pub readonly zoom: Zoom = 0,
   pub mode: Mode = :browsing,
   // What has been typed for the cell under the cursor, while the mode is `typing`.
   pub draft: Text = "",
@@ -53,6 +65,14 @@ pub fn App.select_next_failure(edit self) {
 
   @notice = :news("All {listed.size} conditions hold.")
 }
+
+pub fn App.turn_page(edit self, by: Int) {
+  @page = Page.all[(Int(@page) + by).floor_mod(Page.all.size)]
+}
+
+pub fn App.zoom_by(edit self, steps: Int) { @zoom = (@zoom + steps).clamp(-max_zoom, max_zoom) }
+
+pub fn App.reset_zoom(edit self) { @zoom = 0 }
 
 pub fn App.start_typing(edit self, take text: Text) {
   @draft = text

@@ -24,6 +24,10 @@ pub fn of(tableau: Tableau) -> Stability {
   Stability { ranges: stable_ranges(coefficients), coefficients }
 }
 
+pub fn Stability.allows(self, step: F64) -> Bool {
+  @ranges.any(range => range.from <= step <= (range.to else F64.infinity()))
+}
+
 pub Coefficient is Shown {
   fn text(self) -> Text {
     if @denominator.to_int() == 1 { "{@numerator}" } else { "{@numerator}/{@denominator}" }

@@ -1,12 +1,14 @@
 // What the screen shows, and what each key does.
 import extra/term_ui as ui
 import extra/tui { Style }
-import ./app { App }
+import ./app { App, Page }
 import ./conditions_view
 import ./explain
 import ./fraction
 import ./grid_view
 import ./methods { Method }
+import ./stability_view
+import ./tableau { Cell }
 
 // This runs again after every key, so it changes the state only inside a handler.
 pub fn show(edit app: App) {
@@ -21,8 +23,12 @@ pub fn show(edit app: App) {
 
     // These come before the page, so that the arrows move the cursor and not the page's list.
     if app.mode is :browsing { editing_keys(edit app) }
-    ui.separator()
-    conditions_page(edit app)
+    page_titles(edit app)
+    match app.page {
+      :conditions => conditions_page(edit app)
+      :stability => stability_page(edit app)
+    }
+
     bottom_lines(edit app)
   })
 
@@ -44,14 +50,41 @@ fn title_line(app: App) {
   })
 }
 
-// The cells that the selected condition involves are marked.
+// While the conditions are shown, the cells that the selected one involves are marked.
 fn grid(app: App, max_rows: Size) {
   (tableau, condition) = (app.analysis.tableau, app.selected_condition())
-  marked = Set.of(explain.cells_involved(condition.tree, tableau.stages()))
+  var marked = Set<Cell>()
+  if app.page is :conditions {
+    marked.extend(explain.cells_involved(condition.tree, tableau.stages()))
+  }
+
   color = conditions_view.color_of(condition.outcome)
   ui.row(height: :fixed(min(grid_view.height(tableau), max_rows)), padding: (1, 0), () => {
     ui.canvas((edit frame) => grid_view.draw(edit frame, tableau, app.cursor, marked, color))
   })
+}
+
+fn page_titles(edit app: App) {
+  ui.row(() => {
+    for page in Page.all {
+      ui.label("─", style: Style { dim: true })
+      ui.row(() => {
+        ui.label(" {page.title} ", style: Style { reverse: page == app.page })
+        if ui.is_clicked() { app.page = page }
+      })
+    }
+
+    ui.canvas(height: :fixed(1), (edit frame) => {
+      frame.put(0, 0, "─".repeat(frame.columns), Style { dim: true })
+      help = page_help(app.page)
+      frame.put(max(frame.columns - help.size - 1, 1), 0, help, Style { dim: true })
+    })
+  })
+}
+
+table page_help(page: Page) -> Str {
+  :conditions => " j/k select  n next failure "
+  :stability  => " i/o zoom in/out  f fit "
 }
 
 fn conditions_page(edit app: App) {
@@ -60,6 +93,14 @@ fn conditions_page(edit app: App) {
   if ui.is_pressed(:char('j')) { app.move_selection(1) }
   if ui.is_pressed(:char('k')) { app.move_selection(-1) }
   if ui.is_pressed(:char('n')) { app.select_next_failure() }
+}
+
+fn stability_page(edit app: App) {
+  stability_view.show(app.analysis.stability, app.zoom)
+  if app.mode is not :browsing { return }
+  if ui.is_pressed(:char('i')) { app.zoom_by(1) }
+  if ui.is_pressed(:char('o')) { app.zoom_by(-1) }
+  if ui.is_pressed(:char('f')) { app.reset_zoom() }
 }
 
 fn editing_keys(edit app: App) {
@@ -73,6 +114,8 @@ fn editing_keys(edit app: App) {
     if ui.is_pressed(:char(first)) { app.start_typing("{first}") }
   }
 
+  if ui.is_pressed(:tab) { app.turn_page(1) }
+  if ui.is_pressed(:tab, mods: :shift) { app.turn_page(-1) }
   if ui.is_pressed(:char('a')) { app.add_stage() }
   if ui.is_pressed(:char('x')) { app.remove_stage() }
   if ui.is_pressed(:char('u')) { app.undo() }
@@ -115,11 +158,8 @@ fn bottom_lines(edit app: App) {
 }
 
 fn key_help(app: App) -> Str {
-  if app.mode is :typing {
-    " Enter accept  Esc cancel"
-  } else {
-    " j/k select  n next failure  m methods  a/x stages  u/r undo/redo  q quit"
-  }
+  if app.mode is :typing { return " Enter accept  Esc cancel" }
+  " Tab page  m methods  a/x add/remove stage  u/r undo/redo  q quit"
 }
 
 fn method_dialog(edit app: App, highlighted: Size) {

@@ -168,3 +168,20 @@ test "undo returns to the cell that changed, and skips what changed nothing" {
   expect after(:classic, "u").shows("nothing to undo")
   expect after(:classic, "7\ru8\rr").shows("nothing to redo")
 }
+
+test "the stability page says which step sizes are stable, and follows an edit" {
+  editor = after(:classic, "\t")
+  expect editor.shows("0 < h ≤ 2.785") and editor.shows("R(z) = 1 + z + z^2/2 + z^3/6")
+  gapped = after(:midpoint, "\t1/9\r")
+  expect gapped.shows("0 < h ≤ 3 and for") and gapped.shows("6 ≤ h ≤ 9")
+  expect after(:euler, "\t-2/3\r").shows("no step size h > 0")
+  expect after(:euler, "\t-2/3\r").shows("R(z) = 1 - 2z/3")
+  expect after(:euler, "\t0\r").shows("every step size h")
+}
+
+test "the plot zooms, and f fits it again" {
+  fitted = after(:classic, "\t").frame.text()
+  expect after(:classic, "\ti").frame.text() != fitted
+  expect after(:classic, "\tio").frame.text() == fitted
+  expect after(:classic, "\tooof").frame.text() == fitted
+}

@@ -1,0 +1,141 @@
+// Character plots of where a method is stable.
+import printf
+import extra/tui { Frame, Style }
+import ./stability { Stability }
+
+const muted = Style { dim: true }
+const region_style = Style { color: :blue }
+const stable_style = Style { color: :green, bold: true }
+
+// Each step of zoom magnifies by this much.
+const zoom_factor = 1.5
+
+// The fewest columns from one labeled tick to the next.
+const tick_spacing = 7.0
+
+// Draws the values of z = hλ where |R(z)| is at most 1. A character is about twice as tall as it's
+// wide, so each holds two square pixels. The last line labels the real axis.
+pub fn draw_region(edit frame: Frame, stability: Stability, zoom: Int) {
+  if frame.rows < 2 or frame.columns == 0 { return }
+  factors = float_coefficients(stability)
+  reach = reach_of(stability)
+  axis_row = (frame.rows - 2) / 2
+  fitted = max(1.5 * reach / F64(frame.columns), height_of(factors, reach) / F64(2 * axis_row + 1))
+  pixel = fitted / zoom_factor.powi(zoom)
+  axis_column = frame.columns / 2 + nearest(0.45 * reach / fitted)
+
+  for row in 0..=2 * axis_row {
+    y = F64(2 * (axis_row - row)) * pixel
+    for column in 0..frame.columns {
+      x = F64(column - axis_column) * pixel
+      (top, bottom) =
+        (is_inside(factors, x, y + pixel / 2.0), is_inside(factors, x, y - pixel / 2.0))
+      if row == axis_row {
+        is_stable = x < 0.0 and stability.allows(-x)
+        line: Str = if column == axis_column { "┼" } else if is_stable { "━" } else { "─" }
+        frame.put(column, row, line, if is_stable { stable_style } else { muted })
+      } else if top or bottom {
+        frame.put(column, row, half_blocks(top, bottom), region_style)
+      } else if column == axis_column {
+        frame.put(column, row, "│", muted)
+      }
+    }
+  }
+
+  put_ticks(edit frame, 2 * axis_row + 1, axis_column, pixel)
+  if axis_row > 0 { put_imaginary_tick(edit frame, axis_row, axis_column, pixel) }
+}
+
+// Draws the step sizes from 0 up on one line, with the stable ones solid, and labels them on the
+// next.
+pub fn draw_step_sizes(edit frame: Frame, stability: Stability, zoom: Int) {
+  if frame.columns == 0 { return }
+  pixel = 1.5 * reach_of(stability) / F64(frame.columns) / zoom_factor.powi(zoom)
+  for column in 0..frame.columns {
+    if stability.allows(F64(column) * pixel) {
+      frame.put(column, 0, "█", stable_style)
+    } else {
+      frame.put(column, 0, "·", muted)
+    }
+  }
+
+  put_ticks(edit frame, 1, 0, pixel)
+}
+
+table half_blocks(top: Bool, bottom: Bool) -> Str {
+  true  | true  => "█"
+  true  | false => "▀"
+  false | true  => "▄"
+  false | false => " "
+}
+
+// A coefficient that's too large for an F64 is infinite, so that no pixel is drawn from it.
+fn float_coefficients(stability: Stability) -> List<F64> {
+  stability.coefficients.map(
+    exact => exact.numerator.divide_to_float(exact.denominator) else F64.infinity()
+  )
+}
+
+// Returns false where rounding leaves the answer in doubt.
+fn is_inside(factors: [F64], x: F64, y: F64) -> Bool {
+  distance = x.hypot(y)
+  var real = 0.0, imaginary = 0.0, largest = 0.0
+  for factor in reverse factors {
+    (real, imaginary) = (real * x - imaginary * y + factor, real * y + imaginary * x)
+    largest = largest * distance + factor.abs()
+  }
+
+  rounding = 4.0 * F64(factors.size - 1) * F64.epsilon() * largest
+  real.hypot(imaginary) + rounding <= 1.0
+}
+
+// Returns the largest stable step size that the plots are scaled to show. A range that's far beyond
+// the first is left out, since showing it would shrink the first to nothing.
+fn reach_of(stability: Stability) -> F64 {
+  ends = stability.ranges.filter_map(range => range.to)
+  first = ends.first() else return 2.0  // If no range ends, any scale will do.
+  ends.last_where(end => end <= 5.0 * first) else panic("the first is near enough")
+}
+
+// Estimates how far the region rises above the real axis, with a margin.
+fn height_of(factors: [F64], reach: F64) -> F64 {
+  step = reach / 32.0
+  for level in reverse 1..=48 {
+    for across in -32..=8 {
+      if is_inside(factors, F64(across) * step, F64(level) * step) { return F64(level + 2) * step }
+    }
+  }
+
+  2.0 * step
+}
+
+// Returns the smallest round number, as 1, 2 or 5 and a power of ten, that's at least this large.
+fn round_step(least: F64) -> (Int, Int) {
+  exponent = nearest(least.log10().floor())
+  digit = [1, 2, 5].first_where(digit => F64.from_decimal(digit, exponent) >= least) else 10
+  (digit, exponent)
+}
+
+// A label that would be cut off or touch its neighbor is left out.
+fn put_ticks(edit frame: Frame, row: Int, zero_column: Int, pixel: F64) {
+  (digit, exponent) = round_step(tick_spacing * pixel)
+  var free_column = 0
+  for tick in -frame.columns..frame.columns {
+    value = F64.from_decimal(tick * digit, exponent)
+    label = "{value}"
+    start = zero_column + nearest(value / pixel) - label.size / 2
+    if start >= free_column and start + label.size <= frame.columns {
+      frame.put(start, row, label, muted)
+      free_column = start + label.size + 1
+    }
+  }
+}
+
+// Labels the top of the imaginary axis, at the right edge of the plot.
+fn put_imaginary_tick(edit frame: Frame, axis_row: Int, axis_column: Int, pixel: F64) {
+  label = " {printf.format_double(F64(2 * axis_row) * pixel, 'g', 2)}i"
+  frame.put(max(frame.columns - label.size, axis_column + 1), 0, label, muted)
+}
+
+// Returns the nearest column. One that's far off the screen may be clamped.
+fn nearest(position: F64) -> Int { position.round().to_int_clamped(-1_000_000, 1_000_000) }
