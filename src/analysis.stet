@@ -1,5 +1,6 @@
 // A tableau with all that has been worked out about it, so that drawing the screen is quick.
 import ./conditions { Verdict }
+import ./experiments { Measurement }
 import ./stability { Stability }
 import ./tableau { Tableau }
 
@@ -7,6 +8,7 @@ pub type Analysis {
   pub readonly tableau: Tableau,
   pub readonly verdict: Verdict,
   pub readonly stability: Stability,
+  pub readonly measurements: List<Measurement>,
 }
   // The verdict is never one that belongs to another table.
   claim @verdict == conditions.judge(@tableau)
@@ -14,5 +16,10 @@ pub type Analysis {
 pub fn Analysis.of(take tableau: Tableau) -> Analysis {
   claim result.tableau == old tableau
 
-  Analysis { verdict: conditions.judge(tableau), stability: stability.of(tableau), tableau }
+  Analysis {
+    verdict: conditions.judge(tableau),
+    stability: stability.of(tableau),
+    measurements: experiments.measure(tableau),
+    tableau,
+  }
 }

@@ -9,6 +9,7 @@ pub type Mode = browsing | typing | choosing_method(highlighted: Size)
 pub table Page | title: Str {
   conditions   | "Conditions"
   stability    | "Stability"
+  errors       | "Errors"
 }
 
 // How many times the plots have been magnified.

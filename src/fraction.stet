@@ -49,6 +49,8 @@ pub fn Fraction.equals(self, other: Fraction) -> Bool {
   i128(@numerator) * other.denominator == i128(other.numerator) * @denominator
 }
 
+pub fn Fraction.to_float(self) -> F64 { F64(@numerator) / F64(@denominator) }
+
 fn gcd(a: i128, b: i128) -> i128 {
   require a >= 0, b > 0
   claim result > 0 and a % result == 0 and b % result == 0

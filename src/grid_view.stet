@@ -1,7 +1,6 @@
 // Draws the tableau as a textbook does, with the nodes c on the left and the weights b below a
 // rule.
 import extra/tui { Frame, Style }
-import ./fraction { Overflow }
 import ./tableau { Cell, Tableau }
 
 const gap = 2
@@ -20,7 +19,7 @@ pub fn draw(
   color: tui.Color,
 ) {
   stages = tableau.stages()
-  nodes = List.filled_by(stages, stage => node_text(tableau, stage))
+  nodes = List.filled_by(stages, stage => tableau.node_text(stage))
   rule_column = (nodes.map(node => node.size).max() else panic("there's always a stage")) + 1
   ends = column_ends(tableau, rule_column)
   width = ends[stages - 1] + 1
@@ -50,10 +49,6 @@ pub fn draw(
   if top + frame.rows < height(tableau) { frame.put(last_column, frame.rows - 1, "↓", margin) }
   if left > 0 { frame.put(0, frame.rows / 2, "←", margin) }
   if left + frame.columns < width { frame.put(last_column, frame.rows / 2, "→", margin) }
-}
-
-fn node_text(tableau: Tableau, stage: Size) -> Text {
-  "{tableau.node(stage)}" catch Overflow {} { "overflow" }
 }
 
 // The rule takes a line above the weights.

@@ -1,5 +1,5 @@
 // The Butcher tableau of an explicit Runge-Kutta method.
-import ./fraction { Fraction }
+import ./fraction { Fraction, Overflow }
 
 // Each stage has a row of a, with a cell for each earlier stage, so the first row is empty. The
 // weights b have a cell for every stage, which makes them the last row of the same triangle.
@@ -29,10 +29,14 @@ pub fn Tableau.nearest_cell(self, row: Int, column: Int) -> Cell {
 }
 
 // Returns c for this stage, which is the sum of its row. Fails with Overflow if that doesn't fit.
-pub fn Tableau.node(self, stage: Size) -> Fraction {
+fn Tableau.node(self, stage: Size) -> Fraction {
   var total = fraction.zero
   for value in @rows[stage] { total = total.add(value) }
   total
+}
+
+pub fn Tableau.node_text(self, stage: Size) -> Text {
+  "{@node(stage)}" catch Overflow {} { "overflow" }
 }
 
 pub fn Tableau.with_cell(self, cell: Cell, value: Fraction) -> Tableau {

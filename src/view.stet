@@ -3,6 +3,7 @@ import extra/term_ui as ui
 import extra/tui { Style }
 import ./app { App, Page }
 import ./conditions_view
+import ./errors_view
 import ./explain
 import ./fraction
 import ./grid_view
@@ -27,6 +28,7 @@ pub fn show(edit app: App) {
     match app.page {
       :conditions => conditions_page(edit app)
       :stability => stability_page(edit app)
+      :errors => errors_view.show(app.analysis.measurements)
     }
 
     bottom_lines(edit app)
@@ -85,6 +87,7 @@ fn page_titles(edit app: App) {
 table page_help(page: Page) -> Str {
   :conditions => " j/k select  n next failure "
   :stability  => " i/o zoom in/out  f fit "
+  :errors     => ""
 }
 
 fn conditions_page(edit app: App) {

@@ -185,3 +185,13 @@ test "the plot zooms, and f fits it again" {
   expect after(:classic, "\tio").frame.text() == fitted
   expect after(:classic, "\tooof").frame.text() == fitted
 }
+
+test "the errors page shows each run, and an overflow as one" {
+  expect after(:euler, "\t\t").shows("y' = -y 4.02e-02 1.92e-02 9.39e-03 4.65e-03 1.02")
+  expect after(:euler, "\t\t9223372036854775807\r").shows("overflow overflow overflow -")
+}
+
+test "Tab and Shift-Tab go round the pages" {
+  expect after(:euler, "\t\t\t").app.page is :conditions
+  expect after(:euler, "\x1b[Z").app.page is :errors
+}

@@ -1,0 +1,11 @@
+import sim { Sim }
+import ./methods { written }
+import ./tableau { Tableau }
+
+// Returns a tableau of one to four stages, whose cells are the first of these ten, in reading
+// order.
+pub fn drawn_tableau(cells: [Text]) -> Tableau {
+  stages = 1 + Sim.below(4)
+  lines: List<Text> = List.filled_by(stages, row => cells[row * (row + 1) / 2..][..=row].join(" "))
+  written(lines)
+}
