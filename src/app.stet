@@ -1,10 +1,16 @@
 // The editor's state, and what each command does to it. This module knows nothing about the screen.
 import ./analysis { Analysis }
 import ./conditions { Condition }
+import ./document { Document }
 import ./fraction
 import ./tableau { Cell, Tableau }
 
-pub type Mode = browsing | typing | choosing_method(highlighted: Size)
+pub type Mode =
+  | browsing
+  | typing
+  | choosing_method(highlighted: Size)
+  | confirming_quit
+  | confirming_overwrite
 
 pub table Page | title: Str {
   conditions   | "Conditions"
@@ -24,6 +30,7 @@ pub type Notice = news(Text) | problem(Text)
 type Version { tableau: Frozen<Tableau>, cursor: Cell }
 
 pub type App {
+  pub readonly document: Document,
   pub readonly analysis: Analysis,
   pub readonly cursor: Cell = Cell { row: 1, column: 0 },
   // A position in the list of conditions.
@@ -40,7 +47,32 @@ pub type App {
 }
   claim @cursor.column < @cursor.row < @analysis.tableau.rows.size
 
-pub fn App.new(take tableau: Tableau) -> App { App { analysis: Analysis.of(tableau) } }
+pub fn App.new(take document: Document) -> App {
+  App { analysis: Analysis.of(document.baseline), document }
+}
+
+pub fn App.has_unsaved_changes(self) -> Bool { @analysis.tableau != @document.baseline }
+
+// Returns true if the method was saved.
+pub fn App.save(edit self, overwrites: Bool = false) -> Bool {
+  claim if result { not @has_unsaved_changes() }
+
+  @mode = :browsing
+  {
+    if overwrites { @document.overwrite(@analysis) } else { @document.save(@analysis) }
+  } catch e {
+    if e.reason is :changed {
+      @mode = :confirming_overwrite
+    } else {
+      @notice = :problem("Not saved: {e}")
+    }
+
+    return false
+  }
+
+  @notice = :news("Saved the method and its measured errors in {@document.name()}.")
+  true
+}
 
 // The cursor stops at the edges of the triangle.
 pub fn App.move_cursor(edit self, rows: Int, columns: Int) {

@@ -1,4 +1,4 @@
-// butcher
+// butcher [FILE]
 //
 // Edits the Butcher tableau of a Runge-Kutta method on the terminal.
 import cli
@@ -7,11 +7,17 @@ import screen_io { ScreenIo }
 import terminal
 import extra/term_ui as ui
 import ./app { App }
+import ./document
 import ./methods { Method }
+import ./saved
 import ./view
 
-// Edits a Runge-Kutta method's coefficients.
-data Options is cli.Cli {}
+// Edits a Runge-Kutta method's coefficients, checks its order and plots its stability.
+data Options {
+  file: cli.File?,  // the method to open and save, which is method.json if none is given
+}
+
+Options is cli.Cli { file as "FILE" }
 
 // How long the program has to finish after a signal such as SIGTERM.
 const time_to_stop = 5s
@@ -19,7 +25,9 @@ const time_to_stop = 5s
 // Takes over the terminal, runs the view until it ends, and then puts the terminal back.
 fn run_on_screen(edit app: App) -> ui.Ending {
   (ending, received) = terminal.full_screen(time_to_stop, screen => with ScreenIo = screen.io() {
-    ui.run(edit app, (edit draft, edit provider) => with ui.View = edit provider {
+    // No key uses Alt, so a key that quickly follows Esc is a key of its own.
+    options = ui.Options { uses_alt: false }
+    ui.run(edit app, options, (edit draft, edit provider) => with ui.View = edit provider {
       view.show(edit draft)
     })
   })
@@ -30,8 +38,17 @@ fn run_on_screen(edit app: App) -> ui.Ending {
 }
 
 fn main() -> u8 {
-  _ = cli.read<Options>("butcher") catch e { return cli.report(e) }
-  var app = App.new(Method.classic.tableau())
+  options = cli.read<Options>("butcher") catch e { return cli.report(e) }
+  path: Path = if options.file is some(file) { file.path() } else { "method.json" }
+  opened = document.open(path, if_missing: Method.classic.tableau()) catch e {
+    return match e {
+      io.Error(problem) => io.report(1, "butcher: can't read {problem}")
+      saved.Unreadable(problem) =>
+        io.report(1, "butcher: {path.display()} isn't a method: {problem}")
+    }
+  }
+
+  var app = App.new(opened)
   ending = run_on_screen(edit app) catch e {
     return io.report(1, "butcher: can't use the terminal: {e}")
   }

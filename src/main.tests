@@ -1,9 +1,10 @@
 // These tests run the real main on a fake terminal. Time is simulated, so waiting takes no time.
 import sockets { FakeSignals }
-import system { FakeEnv, FakeLog, FakeStdin, FakeStdout }
+import system { FakeDisk, FakeEnv, FakeLog, FakeStdin, FakeStdout }
 import unix { FakeTerminal }
 
 with Env = FakeEnv.new(),
+  Fs, Disk, FileInfo, FileControl = FakeDisk.new(),
   Log = FakeLog.new(),
   Signals = FakeSignals.new(),
   Stdin = FakeStdin { input: [], stays_open: true },
@@ -34,4 +35,22 @@ test "the terminal is put back after SIGTERM" {
 test "it says so if there's no terminal" {
   Terminal.attached = false
   expect main() == 1 and Log.lines.any(line => line.contains("can't use the terminal"))
+}
+
+test "a saved method is there at the next start" {
+  run_as_written()
+  Env.arguments = ["mine.json"]
+  Stdin.after(1s, "17/19\rsq")
+  expect main() == 0 and Fs.files.keys() == ["mine.json"]
+
+  Stdout.out.clear()
+  Stdin.after(1s, "q")
+  expect main() == 0 and Stdout.out.contains("17/19")
+}
+
+test "a file that isn't a method is left alone" {
+  run_as_written()
+  Fs.files["method.json"] = copy "shopping list".bytes
+  expect main() == 1 and Fs.files["method.json"] == "shopping list"
+  expect Log.lines.any(line => line.contains("isn't a method"))
 }

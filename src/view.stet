@@ -13,11 +13,7 @@ import ./tableau { Cell }
 
 // This runs again after every key, so it changes the state only inside a handler.
 pub fn show(edit app: App) {
-  ui.intercept_keys(event => {
-    if event is :key(_, _) { app.notice = none }
-    false
-  })
-
+  ui.intercept_keys(event => intercept(edit app, event))
   ui.with_size((_, rows) => {
     title_line(app)
     grid(app, max_rows: max(rows * 2 / 5, 1))
@@ -34,7 +30,24 @@ pub fn show(edit app: App) {
     bottom_lines(edit app)
   })
 
-  if app.mode is :choosing_method(highlighted) { method_dialog(edit app, highlighted) }
+  match app.mode {
+    :browsing | :typing => {}
+    :choosing_method(highlighted) => method_dialog(edit app, highlighted)
+    :confirming_quit => quit_dialog(edit app)
+    :confirming_overwrite => overwrite_dialog(edit app)
+  }
+}
+
+// Sees each key before any widget or dialog does, and returns true to keep it from them.
+fn intercept(edit app: App, event: tui.Event) -> Bool {
+  if event is :key(_, _) { app.notice = none }
+
+  // Ctrl-C asks about unsaved changes once, and then ends the program as usual.
+  asks = event is :key(:char('c'), :ctrl)
+    and app.has_unsaved_changes()
+    and app.mode is not :confirming_quit
+  if asks { app.mode = :confirming_quit }
+  asks
 }
 
 fn title_line(app: App) {
@@ -48,8 +61,15 @@ fn title_line(app: App) {
 
   ui.row(gap: 3, padding: (1, 0), () => {
     ui.label(conditions_view.order_text(app.analysis.verdict), style: Style { bold: true })
-    ui.label(name)
+    ui.label(name, width: :fill)
+    ui.label(file_status(app), style: Style { dim: true }, width: :at_most(26))
   })
+}
+
+fn file_status(app: App) -> Text {
+  name = app.document.name()
+  if app.has_unsaved_changes() { return "unsaved: {name}" }
+  if app.document.is_new() { "new: {name}" } else { name }
 }
 
 // While the conditions are shown, the cells that the selected one involves are marked.
@@ -124,7 +144,10 @@ fn editing_keys(edit app: App) {
   if ui.is_pressed(:char('u')) { app.undo() }
   if ui.is_pressed(:char('r')) { app.redo() }
   if ui.is_pressed(:char('m')) { app.mode = :choosing_method(0) }
-  if ui.is_pressed(:char('q')) { ui.quit() }
+  if ui.is_pressed(:char('s')) { _ = app.save() }
+  if ui.is_pressed(:char('q')) {
+    if app.has_unsaved_changes() { app.mode = :confirming_quit } else { ui.quit() }
+  }
 }
 
 fn bottom_lines(edit app: App) {
@@ -162,7 +185,7 @@ fn bottom_lines(edit app: App) {
 
 fn key_help(app: App) -> Str {
   if app.mode is :typing { return " Enter accept  Esc cancel" }
-  " Tab page  m methods  a/x add/remove stage  u/r undo/redo  q quit"
+  " Tab page  m methods  a/x add/remove stage  u/r undo/redo  s save  q quit"
 }
 
 fn method_dialog(edit app: App, highlighted: Size) {
@@ -182,6 +205,25 @@ fn method_dialog(edit app: App, highlighted: Size) {
     }
 
     if ui.is_pressed(:escape, help: "cancel") { app.mode = :browsing }
+    ui.key_help()
+  })
+}
+
+fn quit_dialog(edit app: App) {
+  ui.dialog("quit", "Save your changes?", gap: 1, () => {
+    ui.text("The table has changes that aren't in {app.document.name()}.")
+    if ui.is_pressed(:char('s'), help: "save and quit") and app.save() { ui.quit() }
+    if ui.is_pressed(:char('d'), help: "discard") { ui.quit() }
+    if ui.is_pressed(:escape, help: "go back") { app.mode = :browsing }
+    ui.key_help()
+  })
+}
+
+fn overwrite_dialog(edit app: App) {
+  ui.dialog("overwrite", "Not saved", gap: 1, () => {
+    ui.text("Something else has changed {app.document.name()} since it was opened or saved here.")
+    if ui.is_pressed(:char('y'), help: "overwrite it") { _ = app.save(overwrites: true) }
+    if ui.is_pressed(:escape, help: "go back") { app.mode = :browsing }
     ui.key_help()
   })
 }

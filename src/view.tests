@@ -1,6 +1,9 @@
 // A Session runs the view with no terminal.
+import system { FakeDisk }
 import extra/tui { Frame }
+import ./document
 import ./methods { Method, written }
+import ./saved
 import ./tableau { Tableau }
 
 const up = "\x1b[A"
@@ -10,11 +13,13 @@ const left = "\x1b[D"
 const delete = "\x1b[3~"
 const escape = "\x1b"
 
+with Fs, Disk, FileInfo, FileControl = FakeDisk.new()
+
 type Editor { app: App, session: ui.Session, frame: Frame }
 
 fn open(tableau: Tableau, size: (Int, Int) = (80, 24)) -> Editor {
   var editor = Editor {
-    app: App.new(tableau),
+    app: App.new(document.open("method.json", if_missing: tableau)),
     session: ui.Session.new(size),
     frame: Frame.new(size),
   }
@@ -194,4 +199,49 @@ test "the errors page shows each run, and an overflow as one" {
 test "Tab and Shift-Tab go round the pages" {
   expect after(:euler, "\t\t\t").app.page is :conditions
   expect after(:euler, "\x1b[Z").app.page is :errors
+}
+
+fn saved_tableau() -> Tableau { saved.decode(Fs.files["method.json"]) }
+
+test "s saves, and the title says whether there's anything to save" {
+  var editor = after(:midpoint, "")
+  expect editor.shows("new: method.json") and Fs.files.is_empty()
+  editor.press("1/3\r")
+  expect editor.shows("unsaved: method.json")
+  editor.press("s")
+  expect editor.shows("Saved the method") and not editor.shows("unsaved")
+  expect saved_tableau() == written(["1/3", "0 1"])
+  editor.press("u")
+  expect editor.shows("unsaved: method.json")
+  editor.press("s")
+  expect saved_tableau() == Method.midpoint.tableau()
+}
+
+test "quitting asks first if there are unsaved changes" {
+  key = each("q", "\x03")
+  expect after(:midpoint, "1/3\ru" + key).session.has_quit()
+  expect not after(:midpoint, "1/3\r" + key).session.has_quit()
+  expect not after(:midpoint, "1/3\r{key}{escape}d").session.has_quit()
+  expect after(:midpoint, "1/3\rm\x03").shows("Save your changes?")
+  expect after(:midpoint, "1/3\r{key}d").session.has_quit() and Fs.files.is_empty()
+  expect after(:midpoint, "1/3\r{key}\x03").session.has_quit() and Fs.files.is_empty()
+  expect after(:midpoint, "1/3\r{key}s").session.has_quit()
+  expect saved_tableau() == written(["1/3", "0 1"])
+}
+
+test "a save that fails says so, keeps the old file and doesn't quit" {
+  var editor = after(:midpoint, "s")
+  Fs.free_bytes = 0
+  editor.press("1/3\rqs")
+  expect editor.shows("Not saved") and editor.shows("unsaved") and not editor.session.has_quit()
+  expect saved_tableau() == Method.midpoint.tableau()
+}
+
+test "two editors of one file don't overwrite each other unasked" {
+  var first = after(:midpoint, ""), second = after(:heun, "")
+  first.press("s")
+  second.press("s")
+  expect second.shows("Something else has changed") and saved_tableau() == Method.midpoint.tableau()
+  second.press(escape + "sy")
+  expect second.shows("Saved the method") and saved_tableau() == Method.heun.tableau()
 }

@@ -32,6 +32,8 @@ fn main() {
   wait_for(terminal, edit screen, "Order 4")
   terminal.add("1/3\r".bytes)
   wait_for(terminal, edit screen, "Order 1")
+  terminal.add("s".bytes)
+  wait_for(terminal, edit screen, "Saved the method")
   terminal.add("q".bytes)
 
   // Read to the end, since it can't end while the terminal's buffer is full.
