@@ -1,6 +1,7 @@
 // A Session runs the view with no terminal.
 import system { FakeDisk }
 import extra/tui { Frame }
+import ./analysis { Analysis }
 import ./document
 import ./methods { Method, written }
 import ./saved
@@ -244,4 +245,45 @@ test "two editors of one file don't overwrite each other unasked" {
   expect second.shows("Something else has changed") and saved_tableau() == Method.midpoint.tableau()
   second.press(escape + "sy")
   expect second.shows("Saved the method") and saved_tableau() == Method.heun.tableau()
+}
+
+table Keys    | typed: Str {
+  go_up       | up
+  go_down     | down
+  go_right    | right
+  half        | "1/2\r"
+  negative    | "-3\r"
+  huge        | "9223372036854775807\r"
+  tiny        | "1/9223372036854775807\r"
+  digit       | "7"
+  enter       | "\r"
+  cancel      | escape
+  erase       | delete
+  next_page   | "\t"
+  next_failed | "n"
+  zoom_out    | "o"
+  add_stage   | "a"
+  cut_stage   | "x"
+  undo        | "u"
+  redo        | "r"
+  menu        | "m"
+  save        | "s"
+}
+
+// A panic in the view would fail this too, since a Session doesn't recover from one.
+test "after any keys, on any screen, the results are those of the table" (
+  steps: [Keys; 16],
+  columns: u8,
+  rows: u8,
+) {
+  set_time_limit(120s)
+  var editor = open(Method.kutta.tableau(), (columns / 2, rows / 8))
+  for step in steps {
+    editor.press(step.typed)
+    shown = editor.app.analysis
+    expect shown == Analysis.of(shown.tableau)
+    if not editor.app.document.is_new() and not editor.app.has_unsaved_changes() {
+      expect Fs.files["method.json"] == saved.encode(shown)
+    }
+  }
 }
