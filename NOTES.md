@@ -15,3 +15,23 @@
 5. A step size is shown as stable only if a decaying solution stays bounded at that step size.
 6. The results that I see and save belong to the table that's on the screen.
 7. A method that I saved comes back exactly, and a failed save never destroys it.
+
+## Other rules
+- A decimal is taken exactly, so 0.333 isn't 1/3. A value that doesn't fit is refused as an overflow.
+- An overflow withholds an order even if the method has it. The order is called undecided unless
+  another of its conditions plainly fails.
+- A condition's cells include those that are 0 now, and a node stands for the cells of its row. A
+  table with too few stages for a tree has no cells in that sum, and the screen says how many it needs.
+- There's no limit on the number of stages. A table that doesn't fit on the screen scrolls.
+- The stable step sizes are those of y' = -y, and include |R| = 1. For y' = -ky, divide them by k.
+  Every range is listed, with its ends rounded inward to four digits, or more if it's narrow.
+- A point of the plot is left blank if rounding leaves it in doubt.
+- A measured error is the largest after any step from t = 0 to 2, with 10, 20, 40 and 80 steps. The
+  observed order comes from the last two runs, is left out if either error is below 1e-13, and never
+  affects the order that's awarded.
+- Nothing is saved until you ask. With unsaved changes, `q` and Ctrl-C ask first, but a second Ctrl-C
+  or a signal ends the program without saving.
+- A file that isn't a method, or has fields other than `a`, `b` and `results`, is refused at the
+  start with exit code 1, and left alone.
+- If something else has changed the file since it was opened or saved, saving asks before it
+  overwrites that.
