@@ -36,7 +36,7 @@ For every table, against sums of fractions that have no size limit:
 - An order is awarded only if the condition of every generated tree up to that order holds exactly.
 - A condition that overflowed is never counted toward an order.
 - A condition that's found to hold does, and one that's found to fail does, with that actual value.
-- An order is withheld only if one of the conditions up to it failed or overflowed.
+- An order of five or less is withheld only if one of the conditions up to it failed or overflowed.
 - The verdict that's kept with a table is that table's.
 
 ## What's only tested

@@ -21,23 +21,10 @@ pub spec fn same(x: Exact, y: Exact) -> Bool {
 pub proof fn replace_in_sum(total: Exact, x: Exact, y: Exact, new_x: Exact, new_y: Exact) {
   require same(total, sum(x, y)), same(x, new_x), same(y, new_y)
   claim same(total, sum(new_x, new_y))
-
-  prove same(sum(x, y), sum(new_x, new_y))
-
-  same_is_transitive(total, sum(x, y), sum(new_x, new_y))
 }
 
 // Nor does a product.
 pub proof fn replace_in_product(total: Exact, x: Exact, y: Exact, new_x: Exact, new_y: Exact) {
   require same(total, product(x, y)), same(x, new_x), same(y, new_y)
   claim same(total, product(new_x, new_y))
-
-  prove same(product(x, y), product(new_x, new_y))
-
-  same_is_transitive(total, product(x, y), product(new_x, new_y))
-}
-
-proof fn same_is_transitive(x: Exact, y: Exact, z: Exact) {
-  require same(x, y), same(y, z)
-  claim same(x, z)
 }

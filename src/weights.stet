@@ -39,6 +39,7 @@ fn dot(row: [Fraction], values: [Fraction], exact: ProofOnly<List<Exact>>) -> Fr
 
   var total = fraction.zero
   for j, coefficient in row {
+    // The total has been reduced at every step, but is still the same number as the exact sum.
     invariant same(total.value(), exact_dot(row, exact, j))
 
     term = coefficient.multiply(values[j])
