@@ -22,7 +22,8 @@
   another of its conditions plainly fails.
 - A condition's cells include those that are 0 now, and a node stands for the cells of its row. A
   table with too few stages for a tree has no cells in that sum, and the screen says how many it needs.
-- There's no limit on the number of stages. A table that doesn't fit on the screen scrolls.
+- There's no limit on the number of stages. A table that doesn't fit on the screen scrolls, and
+  a number that its edge would cut is drawn as `…`.
 - The stable step sizes are those of y' = -y, and include |R| = 1. For y' = -ky, divide them by k.
   Every range is listed, with its ends rounded inward to four digits, or more if it's narrow.
 - A point of the plot is left blank if rounding leaves it in doubt.

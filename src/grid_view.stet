@@ -4,6 +4,10 @@ import extra/tui { Frame, Style }
 import ./tableau { Cell, Tableau }
 
 const gap = 2
+
+// The column on each side that's kept for the arrows, so that none covers a digit.
+const edge = 1
+
 const margin = Style { dim: true }
 
 // Returns how many lines the whole tableau takes.
@@ -22,25 +26,31 @@ pub fn draw(
   nodes = List.filled_by(stages, stage => tableau.node_text(stage))
   rule_column = (nodes.map(node => node.size).max() else panic("there's always a stage")) + 1
   ends = column_ends(tableau, rule_column)
-  width = ends[stages - 1] + 1
-  left = scrolled_by(ends[cursor.column], width, frame.columns)
-  top = scrolled_by(line_of(cursor.row, stages), height(tableau), frame.rows)
+  width = ends[stages - 1]
 
-  rule = "─".repeat(rule_column) + "┼" + "─".repeat(width - rule_column - 1)
-  frame.put(-left, stages - top, rule, margin)
+  // The middle of the cursor's number is what's centered, so that all of it shows if it can.
+  middle = ends[cursor.column] - ("{tableau.at(cursor)}".size + 1) / 2
+  room = frame.columns - 2 * edge
+  left = scrolled_by(middle, width, room)
+  top = scrolled_by(line_of(cursor.row, stages), height(tableau), frame.rows)
+  origin = edge - left
+
+  rule = "─".repeat(rule_column) + "┼" + "─".repeat(width - rule_column)
+  frame.put(origin, stages - top, rule, margin)
   for row, values in tableau.rows {
     line = line_of(row, stages) - top
-    node: Str = if row < stages { nodes[row] } else { "" }
-    frame.put(-left, line, "{node} │".pad_start(rule_column + 1), margin)
-    for column, value in values {
-      (cell, text) = (Cell { row, column }, "{value}")
-      start = ends[column] - text.size - left
-      style = if marked.has(cell) { Style { color, underline: true } } else { Style {} }
-      if cell == cursor {
-        frame.put(start - 1, line, " {text} ", Style { reverse: true })
-      }
+    frame.put(origin + rule_column, line, "│", margin)
+    if row < stages {
+      put_number(edit frame, origin + rule_column - 1, line, nodes[row], margin)
+    }
 
-      frame.put(start, line, text, Style { ..style, reverse: cell == cursor })
+    for column, value in values {
+      cell = Cell { row, column }
+      style = if marked.has(cell) { Style { color, underline: true } } else { Style {} }
+      put_number(edit frame, origin + ends[column], line, "{value}", Style {
+        ..style,
+        reverse: cell == cursor,
+      })
     }
   }
 
@@ -48,7 +58,24 @@ pub fn draw(
   if top > 0 { frame.put(last_column, 0, "↑", margin) }
   if top + frame.rows < height(tableau) { frame.put(last_column, frame.rows - 1, "↓", margin) }
   if left > 0 { frame.put(0, frame.rows / 2, "←", margin) }
-  if left + frame.columns < width { frame.put(last_column, frame.rows / 2, "→", margin) }
+  if left + room < width { frame.put(last_column, frame.rows / 2, "→", margin) }
+}
+
+// Draws a number that ends just before this column. Part of a fraction would read as another
+// number, so one that an edge would cut is drawn as an ellipsis.
+fn put_number(edit frame: Frame, end: Int, line: Int, text: Str, style: Style) {
+  (start, right_edge) = (end - text.size, frame.columns - edge)
+  if end <= edge or start >= right_edge { return }
+  if start < edge or end > right_edge {
+    frame.put(if start < edge { edge } else { right_edge - 1 }, line, "…", style)
+    return
+  }
+
+  if style.reverse {
+    frame.put(start - 1, line, " {text} ", Style { reverse: true })
+  }
+
+  frame.put(start, line, text, style)
 }
 
 // The rule takes a line above the weights.

@@ -9,3 +9,12 @@ pub fn drawn_tableau(cells: [Text]) -> Tableau {
   lines: List<Text> = List.filled_by(stages, row => cells[row * (row + 1) / 2..][..=row].join(" "))
   written(lines)
 }
+
+// Returns a tableau of this many stages, given each cell's text by its row and column.
+pub fn filled_tableau(stages: Size, cell: fn(Size, Size) -> Text) -> Tableau {
+  lines: List<Text> = List.filled_by(
+    stages,
+    above => List.filled_by(above + 1, column => cell(above + 1, column)).join(" "),
+  )
+  written(lines)
+}

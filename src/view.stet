@@ -81,9 +81,10 @@ fn grid(app: App, max_rows: Size) {
   }
 
   color = conditions_view.color_of(condition.outcome)
-  ui.row(height: :fixed(min(grid_view.height(tableau), max_rows)), padding: (1, 0), () => {
-    ui.canvas((edit frame) => grid_view.draw(edit frame, tableau, app.cursor, marked, color))
-  })
+  ui.canvas(
+    height: :fixed(min(grid_view.height(tableau), max_rows)),
+    (edit frame) => grid_view.draw(edit frame, tableau, app.cursor, marked, color),
+  )
 }
 
 fn page_titles(edit app: App) {

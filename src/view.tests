@@ -3,6 +3,7 @@ import system { FakeDisk }
 import extra/tui { Frame }
 import ./analysis { Analysis }
 import ./document
+import ./helpers { filled_tableau }
 import ./methods { Method, written }
 import ./saved
 import ./tableau { Tableau }
@@ -93,6 +94,22 @@ test "a table that doesn't fit scrolls to the cursor" {
   editor.press(down.repeat(5) + right.repeat(5))
   expect editor.shows("↑") and editor.shows("←")
   expect ui.highlighted_text(editor.frame).contains("11/84")
+}
+
+test "the right edge doesn't cut a fraction into another number" {
+  typed = "0.4 0.29697761 0.15875964 0.21810040 -3.05096516 3.83286476 "
+    + "0.17476028 -0.55148066 1.20553560 0.17118478 "
+  var editor = after(:classic, typed.replace(" ", "\r") + up.repeat(3))
+  expect editor.frame.text().lines()[6].ends_with(" 3013839/2500000  …")
+  editor.press(down.repeat(3) + right.repeat(3))
+  expect editor.frame.text().lines()[6].ends_with(" 3013839/2500000  8559239/50000000")
+}
+
+test "the left edge doesn't cut a node down to 0" {
+  var editor = open(filled_tableau(3, (_, _) => "0.1234567890123457"))
+  editor.press(down)
+  expect editor.frame.text().lines()[2].words().list()
+    == ["…", "│", "1234567890123457/10000000000000000"]
 }
 
 fn Editor.underlined(self) -> List<Text> {
