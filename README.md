@@ -22,7 +22,7 @@ for 80 by 24 or more.
 | `m` | Loads a well-known method, from Euler to Dormand-Prince. |
 | `u`, `r` | Undo and redo. |
 | Tab, Shift-Tab | Turn the page: Conditions, Stability, Errors. |
-| `j`, `k`, `n` | On Conditions: select the next, the previous, or the next that doesn't hold. Its cells are underlined in the table. |
+| `j`, `k`, `n` | On Conditions: select the next, the previous, or the next that doesn't hold. Its cells are underlined in the table. If they're too many for the page, `j` and `k` go through them in parts. |
 | `i`, `o`, `f` | On Stability: zoom in, zoom out, and fit. |
 | `s`, `q` | Save, and quit. |
 

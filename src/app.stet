@@ -34,8 +34,10 @@ pub type App {
   pub readonly analysis: Analysis,
   pub readonly cursor: Cell = Cell { row: 1, column: 0 },
   // A position in the list of conditions.
-  pub selected: Size = 0,
-  pub page: Page = :conditions,
+  pub readonly selected: Size = 0,
+  pub readonly page: Page = :conditions,
+  // Text that's too long for the page is shown in parts. This one counts from 0.
+  pub readonly part: Size = 0,
   pub readonly zoom: Zoom = 0,
   pub mode: Mode = :browsing,
   // What has been typed for the cell under the cursor, while the mode is `typing`.
@@ -81,8 +83,10 @@ pub fn App.move_cursor(edit self, rows: Int, columns: Int) {
 
 pub fn App.selected_condition(self) -> Condition { @analysis.verdict.conditions[@selected] }
 
-pub fn App.move_selection(edit self, by: Int) {
-  @selected = (@selected + by).clamp(0, @analysis.verdict.conditions.size - 1)
+// The selection stops at the ends of the list.
+pub fn App.select(edit self, position: Int) {
+  nearest = position.clamp(0, @analysis.verdict.conditions.size - 1)
+  if nearest != @selected { (@selected, @part) = (nearest, 0) }
 }
 
 // Selects the next condition that doesn't hold, going on from the top after the last one.
@@ -91,7 +95,7 @@ pub fn App.select_next_failure(edit self) {
   for step in 1..=listed.size {
     position = (@selected + step) % listed.size
     if listed[position].outcome is not :holds {
-      @selected = position
+      @select(position)
       return
     }
   }
@@ -99,8 +103,19 @@ pub fn App.select_next_failure(edit self) {
   @notice = :news("All {listed.size} conditions hold.")
 }
 
+pub fn App.open_page(edit self, page: Page) { (@page, @part) = (page, 0) }
+
 pub fn App.turn_page(edit self, by: Int) {
-  @page = Page.all[(Int(@page) + by).floor_mod(Page.all.size)]
+  @open_page(Page.all[(Int(@page) + by).floor_mod(Page.all.size)])
+}
+
+// Goes forward or back among this many parts. Returns false if there's no part there.
+pub fn App.turn_part(edit self, by: Int, parts: Size) -> Bool {
+  // There are fewer parts than there were if the terminal has grown.
+  wanted = min(@part, parts - 1) + by
+  if not (0 <= wanted < parts) { return false }
+  @part = wanted
+  true
 }
 
 pub fn App.zoom_by(edit self, steps: Int) { @zoom = (@zoom + steps).clamp(-max_zoom, max_zoom) }
@@ -179,5 +194,6 @@ fn App.version(self) -> Version {
 
 fn App.restore(edit self, version: Version) {
   @analysis = Analysis.of(version.tableau)
+  @part = 0
   @cursor = @analysis.tableau.nearest_cell(version.cursor.row, version.cursor.column)
 }

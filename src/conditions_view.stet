@@ -11,6 +11,13 @@ const muted = Style { dim: true }
 
 // A narrower page leaves the tree out.
 const columns_for_tree = 76
+const tree_width = 8
+
+// The cells start at this column, after their label.
+const cells_column = 16
+
+// This ends each line of cells but the last, so that a list that's cut short never looks complete.
+const continues = " ↓"
 
 pub fn order_text(verdict: Verdict) -> Text {
   order = verdict.order
@@ -34,29 +41,38 @@ table mark_of(outcome: Outcome) -> Str {
   :overflow   => "!"
 }
 
-// Returns the position of the selected condition, which the list's own keys and the mouse change.
-pub fn show(analysis: Analysis, selected: Size) -> Size {
+// Returns the position of the selected condition, which the list's own keys and the mouse change,
+// and how many parts its cells are shown in. A part is as many lines as the page has room for.
+pub fn show(analysis: Analysis, selected: Size, part: Size) -> (Size, Size) {
   listed = analysis.verdict.conditions
-  var now_selected = selected
-  ui.with_size((columns, _) => ui.row(height: :fill, gap: 1, padding: (1, 0), () => {
+  var now_selected = selected, parts = 1
+  ui.with_size((columns, rows) => ui.row(height: :fill, gap: 1, padding: (1, 0), () => {
+    // This leaves out the padding, the list's scrollbar, and the tree with its gap.
+    has_tree = columns >= columns_for_tree
+    width = max(columns - 3 - if has_tree { tree_width + 1 } else { 0 }, 1)
     ui.column(width: :fill, () => {
       ui.label("  order  {"condition".pad_end(21)}required  actual", style: muted)
-      now_selected = ui.list(
-        "conditions",
-        listed.size,
-        selected,
-        takes_focus: false,
-        position => show_condition(analysis, listed[position]),
-      )
+      now_selected = ui.list("conditions", listed.size, selected, takes_focus: false, position => {
+        condition = listed[position]
+        values = value_runs(condition)
+        ui.styled_text(values, width: :fixed(width))
+        if condition.outcome is not :holds {
+          lines = cell_lines(analysis.tableau, condition.tree, width - cells_column)
+          room = max(rows - 1 - tui.wrap(values, width).size, 1)
+          show_cells(lines, room, if position == selected { part } else { 0 })
+          if position == selected { parts = lines.size.ceil_div(room) }
+        }
+      })
     })
 
-    if columns >= columns_for_tree { show_tree(listed[selected].tree) }
+    if has_tree { show_tree(listed[selected].tree) }
   }))
 
-  now_selected
+  (now_selected, parts)
 }
 
-fn show_condition(analysis: Analysis, condition: Condition) {
+// These are wrapped if they don't fit, since part of a fraction would mislead.
+fn value_runs(condition: Condition) -> List<Run> {
   Condition { tree, required, outcome } = condition
   actual: Text = match outcome {
     :holds => "{required}"
@@ -64,21 +80,39 @@ fn show_condition(analysis: Analysis, condition: Condition) {
     :overflow => "overflow, so not checked"
   }
 
-  // A value that doesn't fit wraps, since part of a fraction would mislead.
   color = Style { color: color_of(outcome) }
   formula = explain.formula(tree).pad_end(21)
-  ui.styled_text([
+  [
     Run { text: mark_of(outcome), style: color },
     Run { text: "   {tree.order()}    {formula}{"{required}".pad_end(10)}" },
     Run { text: actual, style: color },
-  ])
+  ]
+}
 
-  if outcome is not :holds {
-    ui.row(() => {
-      ui.label("cells: ", style: muted, align: :right, width: :fixed(16))
-      ui.text(cells_text(analysis.tableau, tree), width: :fill)
-    })
+// Lines break only at spaces, so no cell's name is split into another's.
+fn cell_lines(tableau: Tableau, tree: Tree, width: Int) -> List<Text> {
+  var lines = List<Text>(), line = ""
+  for word in cells_text(tableau, tree).words() {
+    if not line.is_empty() and "{line} {word}{continues}".char_count() > width {
+      lines.push(replace(edit line, "") + continues)
+    }
+
+    line.add(if line.is_empty() { "{word}" } else { " {word}" })
   }
+
+  lines + [line]
+}
+
+fn show_cells(lines: [Text], room: Size, part: Size) {
+  parts = lines.chunks(room).list()
+  shown = min(part, parts.size - 1)
+  label: Text = if parts.size == 1 { "cells: " } else { "cells {shown + 1}/{parts.size}: " }
+  ui.row(() => {
+    ui.label(label, style: muted, align: :right, width: :fixed(cells_column))
+    ui.column(width: :fill, () => {
+      for line in parts[shown] { ui.label(line) }
+    })
+  })
 }
 
 // A row's cells are always side by side, so a long run of them is written as a range.
@@ -98,7 +132,7 @@ pub fn cells_text(tableau: Tableau, tree: Tree) -> Text {
 }
 
 fn show_tree(tree: Tree) {
-  ui.column(width: :fixed(8), () => {
+  ui.column(width: :fixed(tree_width), () => {
     ui.label("tree", style: muted)
     for line in explain.picture(tree) { ui.label(line, style: Style { color: :cyan }) }
   })

@@ -93,7 +93,7 @@ fn page_titles(edit app: App) {
       ui.label("─", style: Style { dim: true })
       ui.row(() => {
         ui.label(" {page.title} ", style: Style { reverse: page == app.page })
-        if ui.is_clicked() { app.page = page }
+        if ui.is_clicked() { app.open_page(page) }
       })
     }
 
@@ -112,10 +112,11 @@ table page_help(page: Page) -> Str {
 }
 
 fn conditions_page(edit app: App) {
-  app.selected = conditions_view.show(app.analysis, app.selected)
+  (selected, parts) = conditions_view.show(app.analysis, app.selected, app.part)
+  app.select(selected)
   if app.mode is not :browsing { return }
-  if ui.is_pressed(:char('j')) { app.move_selection(1) }
-  if ui.is_pressed(:char('k')) { app.move_selection(-1) }
+  if ui.is_pressed(:char('j')) and not app.turn_part(1, parts) { app.select(selected + 1) }
+  if ui.is_pressed(:char('k')) and not app.turn_part(-1, parts) { app.select(selected - 1) }
   if ui.is_pressed(:char('n')) { app.select_next_failure() }
 }
 

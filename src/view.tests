@@ -127,23 +127,91 @@ test "a failed condition shows its required value, its actual value and its cell
   expect after(:euler, "").shows("cells: none, since this sum needs 2 stages")
 }
 
-test "every failed condition can be read in full, however long its value or its list of cells" {
-  var editor = open(Method.dormand_prince.tableau(), (each(60, 80), 24))
-  editor.press("1/10007\r")
-  for condition in copy editor.app.analysis.verdict.conditions {
-    // Spaces are left out, since a value or a list may wrap, and the tree may be beside it.
-    rows = editor.frame.text()
-      .lines()
-      .map(line => line.char_list().first_items(70).map(char => "{char}").join(""))
-    screen = rows.join("").replace(" ", "").replace("┃", "").replace("│", "")
-    if condition.outcome is :differs(actual) {
-      cells =
-        conditions_view.cells_text(editor.app.analysis.tableau, condition.tree).replace(" ", "")
-      expect screen.contains("{condition.required}{actual}cells:{cells}")
+// Returns the words of the list of conditions, without the scrollbar and the tree beside it.
+fn Editor.listed_words(self) -> List<Text> {
+  lines = @frame.text().lines()
+  heading = lines.find_where(line => line.contains("required")) else panic("there's no list")
+  width = @frame.columns - if lines[heading].contains("tree") { 11 } else { 2 }
+  rows = lines[heading + 1..@frame.rows - 2].map(
+    line => line.char_list().first_items(width).map(char => "{char}").join("")
+  )
+  rows.join(" ").words().map(word => "{word}")
+}
+
+// Reads the selected condition as a user would, by pressing j until the next one is selected.
+// Returns what follows its required and actual values, with each range of cells written out.
+fn Editor.read_cells(edit self, values: Str) -> List<Text> {
+  (selected, tree) = (@app.selected, @app.selected_condition().tree)
+  start = " {tree.order()} {explain.formula(tree)} {values} cells"
+  var names = List<Text>()
+  loop {
+    listed = " {@listed_words().join(" ")}"
+    (_, some(rest)) = listed.cut_text(start) else panic("{start} isn't in {listed}")
+    words = rest.cut(':').1 else panic("the label has no end")
+    var continues = false
+    for word in words.words() {
+      if ["✓", "✗", "!"].has(word) { break }
+      continues = word == "↓"
+      if not continues { names.append(written_out(word)) }
     }
 
-    editor.press("j")
+    @press("j")
+    if not continues { return names }
+    expect @app.selected == selected
   }
+}
+
+// Turns "a40,1…a40,39" or "b2…b9" into the names that it stands for.
+fn written_out(word: Str) -> List<Text> {
+  (first, some(last)) = word.cut_text("…") else return [word]
+  shared = first.find(',').map(comma => comma + 1) else if first.starts_with("b") { 1 } else { 2 }
+  [low, high] = [first, last].filter_map(name => name[shared..].to_int()) else panic("no range")
+  expect first[..shared] == last[..shared]
+  List.filled_by(high - low + 1, offset => "{first[..shared]}{low + offset}")
+}
+
+fn read_every_failure(edit editor: Editor) {
+  (tableau, verdict) = (editor.app.analysis.tableau, editor.app.analysis.verdict)
+  for position, condition in verdict.conditions {
+    expect editor.app.selected == position
+    actual: Text = match condition.outcome {
+      :holds => {
+        editor.press("j")
+        continue
+      }
+      :differs(value) => "{value}"
+      :overflow => "overflow, so not checked"
+    }
+
+    read = editor.read_cells("{condition.required} {actual}")
+    expect read == explain.cell_names(tableau, condition.tree)
+  }
+}
+
+test "every failed condition can be read in full, however long its value" {
+  var editor = open(Method.dormand_prince.tableau(), (each(60, 80), 24))
+  editor.press("1/10007\r")
+  read_every_failure(edit editor)
+}
+
+test "every failed condition can be read in full, however many cells it has" {
+  set_time_limit(120s)
+  (stages, size) = each((40, (80, 24)), (14, (50, 14)))
+  var editor = open(filled_tableau(stages, (_, _) => "1/40"), size)
+  read_every_failure(edit editor)
+}
+
+test "a list of cells that's cut short is marked, and j and k go through its parts" {
+  var editor = open(filled_tableau(40, (_, _) => "1/40"))
+  expect editor.listed_words().last() == "↓"
+  editor.press("j")
+  expect editor.shows("cells 1/2: a21") and not editor.shows("b2…b40")
+  editor.press("j")
+  expect editor.shows("cells 2/2:") and editor.shows("b2…b40")
+  editor.press("k")
+  expect editor.shows("cells 1/2: a21") and editor.app.selected == 1
+  editor.press("jn")
+  expect editor.app.selected == 2 and editor.app.part == 0
 }
 
 test "an overflow is reported in the title and on its condition" {
@@ -278,6 +346,8 @@ table Keys    | typed: Str {
   erase       | delete
   next_page   | "\t"
   next_failed | "n"
+  read_on     | "j"
+  read_back   | "k"
   zoom_out    | "o"
   add_stage   | "a"
   cut_stage   | "x"
