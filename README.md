@@ -23,7 +23,7 @@ for 80 by 24 or more.
 | `u`, `r` | Undo and redo. |
 | Tab, Shift-Tab | Turn the page: Conditions, Stability, Errors. |
 | `j`, `k`, `n` | On Conditions: select the next, the previous, or the next that doesn't hold. Its cells are underlined in the table. If they're too many for the page, `j` and `k` go through them in parts. |
-| `i`, `o`, `f` | On Stability: zoom in, zoom out, and fit. |
+| `i`, `o`, `f` | On Stability: zoom in, zoom out, and fit. If the text beside the plot is long, `j` and `k` go through it in parts. |
 | `s`, `q` | Save, and quit. |
 
 The file is JSON. It has `a` and `b`, and under `results` the order, every condition, the stable

@@ -1,26 +1,49 @@
 // The page that shows where the method is stable.
 import extra/term_ui as ui
-import extra/tui { Style }
+import extra/tui { Frame, Run, Style }
 import ./plot
 import ./stability { Stability, StepRange }
 
 const muted = Style { dim: true }
+const gap = 2
 
-pub fn show(stability: Stability, zoom: Int) {
-  ui.row(height: :fill, gap: 2, padding: (1, 0), () => {
-    ui.canvas(width: :weighted(5), (edit frame) => plot.draw_region(edit frame, stability, zoom))
-    ui.column(width: :weighted(4), () => {
-      ui.text("y' = -y stays bounded for")
-      ui.text(ranges_text(stability.ranges), style: Style { bold: true })
-      ui.canvas(
-        height: :fixed(2),
-        (edit frame) => plot.draw_step_sizes(edit frame, stability, zoom),
-      )
-      ui.label("")
-      ui.text("Shaded: z = hλ with |R(z)| ≤ 1, where y' = λy stays bounded.", style: muted)
-      ui.text("R(z) = {polynomial_text(stability)}")
+// Returns how many parts the text beside the plot is shown in.
+pub fn show(stability: Stability, zoom: Int, part: Size) -> Size {
+  var parts = 1
+  ui.with_size((columns, rows) => ui.row(height: :fill, gap: gap, padding: (1, 0), () => {
+    width = max((columns - 2 - gap) * 4 / 9, 1)
+    lines = text_lines(stability, zoom, width)
+
+    // If it takes more than one part, the last row says so.
+    room = if lines.size <= rows { rows } else { max(rows - 1, 1) }
+    parts = lines.size.ceil_div(room)
+    shown = min(part, parts - 1)
+    ui.canvas((edit frame) => plot.draw_region(edit frame, stability, zoom))
+    ui.canvas(width: :fixed(width), (edit frame) => {
+      for row, line in lines[shown * room..].first_items(room) { frame.put_row(0, row, line) }
+      if parts > 1 {
+        frame.put(0, room, "Part {shown + 1} of {parts}. j/k for more.", muted)
+      }
     })
-  })
+  }))
+
+  parts
+}
+
+// The stable step sizes come before R(z), which can be very long.
+fn text_lines(stability: Stability, zoom: Int, width: Size) -> List<List<Run>> {
+  ranges = [
+    Run { text: "y' = -y stays bounded for\n" },
+    Run { text: ranges_text(stability.ranges), style: Style { bold: true } },
+  ]
+  var step_sizes = Frame.new((width, 3))
+  plot.draw_step_sizes(edit step_sizes, stability, zoom)
+  explanation = [
+    Run { text: "Shaded: z = hλ with |R(z)| ≤ 1, where y' = λy stays bounded.\n", style: muted },
+    Run { text: "R(z) = {polynomial_text(stability)}" },
+  ]
+
+  tui.wrap(ranges, width) + step_sizes.runs() + tui.wrap(explanation, width)
 }
 
 fn ranges_text(ranges: [StepRange]) -> Text {

@@ -121,8 +121,10 @@ fn conditions_page(edit app: App) {
 }
 
 fn stability_page(edit app: App) {
-  stability_view.show(app.analysis.stability, app.zoom)
+  parts = stability_view.show(app.analysis.stability, app.zoom, app.part)
   if app.mode is not :browsing { return }
+  if ui.is_pressed(:char('j')) { _ = app.turn_part(1, parts) }
+  if ui.is_pressed(:char('k')) { _ = app.turn_part(-1, parts) }
   if ui.is_pressed(:char('i')) { app.zoom_by(1) }
   if ui.is_pressed(:char('o')) { app.zoom_by(-1) }
   if ui.is_pressed(:char('f')) { app.reset_zoom() }

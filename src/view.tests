@@ -270,6 +270,60 @@ test "the stability page says which step sizes are stable, and follows an edit" 
   expect after(:euler, "\t0\r").shows("every step size h")
 }
 
+// Returns the text beside the plot, without its spaces, by pressing j until the last part.
+fn Editor.read_stability(edit self) -> Text {
+  var text = ""
+  loop {
+    lines = @frame.text().lines()
+    first = (lines.find_where(line => line.contains("Stability")) else panic("no titles")) + 1
+    for line in lines[first..@frame.rows - 2].filter(line => not line.contains("j/k for more")) {
+      for char in line.char_list()[min(46, line.char_count())..] { text.push_char(char) }
+    }
+
+    before = @app.part
+    @press("j")
+    if @app.part == before { return text.replace(" ", "") }
+  }
+}
+
+test "a long R(z) doesn't hide a stable range, and can be read to its end" {
+  var editor = open(filled_tableau(13, (row, column) => "1/{1_000_003 + 10 * row + column}"))
+  editor.press("\t")
+  stability = copy editor.app.analysis.stability
+  [range] = stability.ranges else panic("there should be one range")
+  expect editor.shows("0 < h ≤ {range.to else 0.0}") and editor.shows("Part 1 of")
+
+  terms = List.filled_by(12, above => {
+    coefficient = stability.coefficients[above + 2]
+    "+{coefficient.numerator}z^{above + 2}/{coefficient.denominator}".replace("+1z", "+z")
+  })
+
+  expect editor.read_stability().ends_with(terms.join(""))
+  editor.press("k".repeat(editor.app.part))
+  expect editor.shows("Part 1 of")
+}
+
+test "every stable range can be read, however many there are" {
+  // Each stage feeds only the next, and R(-h) is a little taller than Chebyshev's polynomial, so
+  // it dips below -1 seven times.
+  var editor = open(
+    filled_tableau(14, (row, column) => {
+      power = 14 - row
+      if column + 1 < row { return "0" }
+      if power == 0 {
+        "1.01"
+      } else {
+        "{196 - power * power}/{196 * (2 * power + 1) * (power + 1)}"
+      }
+    }),
+    (80, 16),
+  )
+  editor.press("\t")
+  ranges = copy editor.app.analysis.stability.ranges
+  texts = ranges[1..].map(range => "andfor{range.from}≤h≤{range.to else 0.0}")
+  expect ranges.size == 8 and editor.read_stability().contains(texts.join(""))
+}
+
 test "the plot zooms, and f fits it again" {
   fitted = after(:classic, "\t").frame.text()
   expect after(:classic, "\ti").frame.text() != fitted
