@@ -1,5 +1,5 @@
 import ./conditions
-import ./helpers { drawn_tableau }
+import ./helpers { drawn_tableau, is_lost_to_rounding }
 import ./methods { Method, written }
 import ./stability
 
@@ -47,8 +47,7 @@ test "y' = -y stays bounded at just the step sizes that are called stable" (
     if found.allows(h) {
       expect growth <= 1.0 + 1e-9
     } else if growth < 1.0 - 1e-9 {
-      // Only the rounding of a range's ends may leave out a stable step size.
-      expect found.allows(h * 0.999) or found.allows(h * 1.001)
+      expect is_lost_to_rounding(found, h)
     }
   }
 }

@@ -1,5 +1,6 @@
 import sim { Sim }
 import ./methods { written }
+import ./stability { Stability }
 import ./tableau { Tableau }
 
 // Returns a tableau of one to four stages, whose cells are the first of these ten, in reading
@@ -17,4 +18,11 @@ pub fn filled_tableau(stages: Size, cell: fn(Size, Size) -> Text) -> Tableau {
     above => List.filled_by(above + 1, column => cell(above + 1, column)).join(" "),
   )
   written(lines)
+}
+
+// A range's ends are rounded inward to four digits, which is all that may leave out a stable step.
+pub fn is_lost_to_rounding(found: Stability, step: F64) -> Bool {
+  found.ranges.any(
+    range => range.from <= step * 1.001 and step * 0.999 <= (range.to else F64.infinity())
+  )
 }

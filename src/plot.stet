@@ -13,17 +13,24 @@ const zoom_factor = 1.5
 // The fewest columns from one labeled tick to the next.
 const tick_spacing = 7.0
 
+// Where z = 0 is drawn, and how far z goes from one column to the next.
+data Scale { axis_row: Int, axis_column: Int, pixel: F64 }
+
+fn scale_of(stability: Stability, columns: Size, rows: Size, zoom: Int) -> Scale {
+  reach = reach_of(stability)
+  height = height_of(float_coefficients(stability), reach)
+  axis_row = (rows - 2) / 2
+  fitted = max(1.5 * reach / F64(columns), height / F64(2 * axis_row + 1))
+  axis_column = columns / 2 + nearest(0.45 * reach / fitted)
+  Scale { axis_row, axis_column, pixel: fitted / zoom_factor.powi(zoom) }
+}
+
 // Draws the values of z = hλ where |R(z)| is at most 1. A character is about twice as tall as it's
 // wide, so each holds two square pixels. The last line labels the real axis.
 pub fn draw_region(edit frame: Frame, stability: Stability, zoom: Int) {
   if frame.rows < 2 or frame.columns == 0 { return }
   factors = float_coefficients(stability)
-  reach = reach_of(stability)
-  axis_row = (frame.rows - 2) / 2
-  fitted = max(1.5 * reach / F64(frame.columns), height_of(factors, reach) / F64(2 * axis_row + 1))
-  pixel = fitted / zoom_factor.powi(zoom)
-  axis_column = frame.columns / 2 + nearest(0.45 * reach / fitted)
-
+  Scale { axis_row, axis_column, pixel } = scale_of(stability, frame.columns, frame.rows, zoom)
   for row in 0..=2 * axis_row {
     y = F64(2 * (axis_row - row)) * pixel
     for column in 0..frame.columns {
@@ -131,10 +138,11 @@ fn put_ticks(edit frame: Frame, row: Int, zero_column: Int, pixel: F64) {
   }
 }
 
-// Labels the top of the imaginary axis, at the right edge of the plot.
+// Labels the top of the imaginary axis, at the right edge of the plot, if all of the label fits.
 fn put_imaginary_tick(edit frame: Frame, axis_row: Int, axis_column: Int, pixel: F64) {
   label = " {printf.format_double(F64(2 * axis_row) * pixel, 'g', 2)}i"
-  frame.put(max(frame.columns - label.size, axis_column + 1), 0, label, muted)
+  start = frame.columns - label.size
+  if start > axis_column { frame.put(start, 0, label, muted) }
 }
 
 // Returns the nearest column. One that's far off the screen may be clamped.

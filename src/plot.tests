@@ -1,4 +1,5 @@
-import sim
+import sim { Sim }
+import ./helpers { filled_tableau, is_lost_to_rounding }
 import ./methods { Method, written }
 import ./tableau { Tableau }
 
@@ -27,6 +28,130 @@ test "Euler's region is the disk around -1" {
     "           ▀▀▀▀▀▀▀▀    │",
     "     -2       -1       0",
   ]
+}
+
+test "the classic method's region, zoomed in" {
+  expect region(Method.classic.tableau(), (44, 14), zoom: 1) == [
+    "              ▄▄████████████▀           1.9i",
+    "            ▄███████████████",
+    "           █████████████████",
+    "          ██████████████████",
+    "          ██████████████████",
+    "          ██████████████████",
+    "──────────━━━━━━━━━━━━━━━━━┼────────────────",
+    "          ██████████████████",
+    "          ██████████████████",
+    "          ██████████████████",
+    "           █████████████████",
+    "            ▀███████████████",
+    "              ▀▀████████████▄",
+    "-4           -2            0            2",
+  ]
+}
+
+// Takes one step of y' = λy from y = 1, stage by stage, where hλ = x + iy. Returns the size of the
+// result, and how much of it may be rounding. This shares nothing with R(z).
+fn growth(tableau: Tableau, x: F64, y: F64) -> (F64, F64) {
+  var stages = List<(F64, F64, F64)>()
+  for row in tableau.rows {
+    var real = 0.0, imaginary = 0.0, largest = 0.0
+    for stage, cell in row {
+      real += cell.to_float() * stages[stage].0
+      imaginary += cell.to_float() * stages[stage].1
+      largest += cell.to_float().abs() * stages[stage].2
+    }
+
+    stages.push(
+      (1.0 + x * real - y * imaginary, x * imaginary + y * real, 1.0 + x.hypot(y) * largest)
+    )
+  }
+
+  (real, imaginary, largest) = stages[tableau.stages()]
+  (real.hypot(imaginary), 1e-12 * largest)
+}
+
+fn expect_shading(tableau: Tableau, x: F64, y: F64, is_shaded: Bool) {
+  (size, rounding) = growth(tableau, x, y)
+  expect if is_shaded { size <= 1.0 + rounding } else { size >= 1.0 - rounding }
+}
+
+fn expect_step_size(tableau: Tableau, step: F64, is_marked: Bool) {
+  (size, rounding) = growth(tableau, -step, 0.0)
+  if is_marked {
+    expect size <= 1.0 + rounding
+  } else if size < 1.0 - rounding {
+    found = stability.of(tableau)
+    expect not found.allows(step) and is_lost_to_rounding(found, step)
+  }
+}
+
+// Returns each label's value, and the column at its middle.
+fn ticks(line: Str) -> List<(F64, Int)> {
+  var found = List<(F64, Int)>(), column = 0
+  for word in line.split(' ') {
+    if not word.is_empty() {
+      found.push((word.to_float() else panic("{word} isn't a number"), column + word.size / 2))
+    }
+
+    column += word.size + 1
+  }
+
+  found
+}
+
+fn any_tableau() -> Tableau {
+  if Sim.below(2) == 0 { return sim.one_of(Method.all).tableau() }
+  filled_tableau(1 + Sim.below(8), (_, _) => "{Sim.below(13) - 4}/{1 + Sim.below(9)}")
+}
+
+type Zoom = Int where -8 <= it <= 8
+
+test "the shading, the axes and the labels all agree with running the method" (zoom: Zoom) {
+  (tableau, columns, rows) = (any_tableau(), 8 + Sim.below(40), 4 + Sim.below(14))
+  lines = region(tableau, (columns, rows), zoom)
+  Scale { axis_row, axis_column, pixel } = scale_of(stability.of(tableau), columns, rows, zoom)
+  expect lines[axis_row].char_list()[axis_column] == '┼'
+  for (value, column) in ticks(lines.get(2 * axis_row + 1) else "") {
+    expect (value / pixel - F64(column - axis_column)).abs() <= 0.500001
+  }
+
+  // The label at the top right covers the end of the first line.
+  label = lines[0].words().first_where(word => word.bytes.any(byte => byte.is_digit()))
+  if label is some(text) {
+    height = text.strip_suffix("i")?.to_float() else panic("{text} was cut")
+    expect (height / (F64(2 * axis_row) * pixel) - 1.0).abs() <= 0.05
+  }
+
+  for row in 0..=2 * axis_row {
+    covered = if row == 0 and label is some(text) { text.size + 1 } else { 0 }
+    for column, char in lines[row].pad_end(columns).char_list()[..columns - covered] {
+      (x, y) = (F64(column - axis_column) * pixel, F64(2 * (axis_row - row)) * pixel)
+      if row != axis_row {
+        expect_shading(tableau, x, y + pixel / 2.0, char is '█' | '▀')
+        expect_shading(tableau, x, y - pixel / 2.0, char is '█' | '▄')
+        expect char is '█' | '▀' | '▄' or char == if column == axis_column { '│' } else { ' ' }
+      } else if x < 0.0 {
+        expect_step_size(tableau, -x, char == '━')
+      } else {
+        expect char is '┼' | '─'
+      }
+    }
+  }
+}
+
+test "the line of step sizes and its labels agree with running the method" (zoom: Zoom) {
+  tableau = any_tableau()
+  [line, labels] = step_sizes(tableau, zoom) else panic("it has two lines")
+  pixel = 1.5 * reach_of(stability.of(tableau)) / 28.0 / 1.5.powi(zoom)
+  expect ticks(labels).size >= 2
+  for (value, column) in ticks(labels) { expect (value / pixel - F64(column)).abs() <= 0.500001 }
+  for column, char in line.char_list() {
+    if column > 0 { expect_step_size(tableau, F64(column) * pixel, char == '█') }
+  }
+}
+
+test "the label of the imaginary axis is left out if it would be cut" {
+  expect region(Method.euler.tableau(), (16, 10), zoom: -20)[0].trim() == "│"
 }
 
 test "the classic method holds the imaginary axis up to the square root of 8" {
