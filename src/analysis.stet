@@ -10,8 +10,10 @@ pub type Analysis {
   pub readonly stability: Stability,
   pub readonly measurements: List<Measurement>,
 }
-  // The verdict is never one that belongs to another table.
+  // No result is ever one that belongs to another table.
   claim @verdict == conditions.judge(@tableau)
+  claim identical(@stability, stability.of(@tableau))
+  claim identical(@measurements, experiments.measure(@tableau))
 
 pub fn Analysis.of(take tableau: Tableau) -> Analysis {
   claim result.tableau == old tableau

@@ -30,6 +30,9 @@ pub fn Document.save(edit self, analysis: Analysis) {
   claim if succeeds { @baseline == analysis.tableau } else { @baseline == old @baseline }
   claim if succeeds { Snapshot.replace_if_unchanged returned _ }
 
+  // What's written is this table, with its own results.
+  claim before Snapshot.replace_if_unchanged(_, _, bytes) { bytes == saved.encode(analysis).bytes }
+
   contents = saved.encode(analysis).into_bytes()
   @snapshot.replace_if_unchanged(@path, contents)
   @snapshot = Snapshot { bytes: contents }

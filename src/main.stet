@@ -2,6 +2,7 @@
 //
 // Edits the Butcher tableau of a Runge-Kutta method on the terminal.
 import cli
+import file_changes
 import io
 import screen_io { ScreenIo }
 import terminal
@@ -18,6 +19,9 @@ data Options {
 }
 
 Options is cli.Cli { file as "FILE" }
+
+// The one way to write a file replaces all of it at once, so a failed save can't leave a part.
+claim never uses files except [file_changes.snapshot, file_changes.Snapshot.replace_if_unchanged]
 
 // How long the program has to finish after a signal such as SIGTERM.
 const time_to_stop = 5s
