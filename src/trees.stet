@@ -1,11 +1,12 @@
 // Rooted trees, which index the order conditions.
+import ./shapes { gamma, gamma_below_root, nodes }
 
 // `graft` hangs one more branch on the root of a smaller tree, the trunk.
 pub type Tree = leaf | graft(trunk: Tree, branch: Tree)
 
 // Returns the number of nodes.
 pub fn Tree.order(self) -> Int {
-  claim result >= 1
+  claim result == nodes(self)
 
   :graft(trunk, branch) = self else return 1
   trunk.order() + branch.order()
@@ -19,14 +20,14 @@ pub fn Tree.height(self) -> Size {
 
 // Returns the product of the sizes of all its subtrees, which textbooks call gamma.
 pub fn Tree.density(self) -> Int {
-  claim result >= 1
+  claim result == gamma(self)
 
   :graft(trunk, branch) = self else return 1
   @order() * branch.density() * trunk.density_of_branches()
 }
 
 fn Tree.density_of_branches(self) -> Int {
-  claim result >= 1
+  claim result == gamma_below_root(self)
 
   :graft(trunk, branch) = self else return 1
   trunk.density_of_branches() * branch.density()

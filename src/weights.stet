@@ -1,6 +1,9 @@
 // Elementary weights, which are the sums that the order conditions are about.
+part proofs/weights
+
 import ./exact { Exact, product, replace_in_product, replace_in_sum, same, sum, whole }
 import ./fraction { Fraction }
+import ./shapes { branch_at, branch_count, is_same_shape, without_branch }
 import ./tableau { Tableau }
 import ./trees { Tree }
 
