@@ -7,7 +7,7 @@ import ./fraction { Fraction, Overflow }
 import ./shapes { gamma, is_same_shape, nodes }
 import ./tableau { Tableau }
 import ./trees { Tree }
-import ./weights { elementary_weight, exact_weight }
+import ./weights { elementary_weight, exact_weight, weight_fits }
 
 pub const max_order = 5
 
@@ -35,12 +35,18 @@ spec fn is_truthful(tableau: Tableau, condition: Condition) -> Bool {
   }
 }
 
+// An overflow is reported just when some sum or product along the way is too large in lowest terms.
+spec fn reports_overflow(tableau: Tableau, condition: Condition) -> Bool {
+  (condition.outcome is :overflow) == not weight_fits(tableau, condition.tree)
+}
+
 spec fn times_listed(conditions: [Condition], tree: Tree) -> Int {
   conditions.map(condition => condition.tree).count(listed => is_same_shape(tree, listed))
 }
 
 fn check(tableau: Tableau, tree: Tree) -> Condition {
   claim result.tree == tree and is_truthful(tableau, result)
+  claim reports_overflow(tableau, result)
 
   required = fraction.one_over(tree.density())
   actual = elementary_weight(tableau, tree) catch Overflow {} {
@@ -63,6 +69,7 @@ pub fn judge(tableau: Tableau) -> Verdict {
     and every condition in result.conditions { nodes(condition.tree) <= 5 }
   claim result.conditions.map(condition => condition.tree) == all_trees
   claim every condition in result.conditions { is_truthful(tableau, condition) }
+  claim every condition in result.conditions { reports_overflow(tableau, condition) }
   claim 0 <= result.order <= max_order
 
   // An order is awarded only when all conditions up to that order hold in exact fractions.

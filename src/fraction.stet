@@ -1,6 +1,8 @@
 // Exact fractions whose parts fit in 63 bits. A result that doesn't fit is an Overflow, and is
 // never rounded or wrapped.
-import ./exact { Exact, product, same, sum }
+part proofs/fraction
+
+import ./exact { Exact, product, replace_in_product, replace_in_sum, same, same_is_transitive, sum }
 
 // The lowest Int is left out, so that the range is the same on both sides of zero.
 type Numerator = Int where it > Int.min_value()
@@ -24,11 +26,16 @@ pub fn one_over(denominator: Denominator) -> Fraction { Fraction { numerator: 1,
 
 pub spec fn Fraction.value(self) -> Exact { Exact { top: @numerator, bottom: @denominator } }
 
-spec fn fits(x: Exact) -> Bool { -(1 << 63) < x.top < 1 << 63 and x.bottom < 1 << 63 }
+// A number fits if it can be written with both parts below 2^63, as it then is in lowest terms.
+pub spec fn fits(x: Exact) -> Bool {
+  any short: Exact { same(short, x) and is_short(short) }
+}
+
+spec fn is_short(x: Exact) -> Bool { -(1 << 63) < x.top < 1 << 63 and x.bottom < 1 << 63 }
 
 pub fn Fraction.add(self, other: Fraction) -> Fraction {
   claim if succeeds { same(result.value(), sum(@value(), other.value())) }
-  claim if fits(sum(@value(), other.value())) { succeeds }
+  claim succeeds == fits(sum(@value(), other.value()))
 
   reduced(
     i128(@numerator) * other.denominator + i128(other.numerator) * @denominator,
@@ -38,7 +45,7 @@ pub fn Fraction.add(self, other: Fraction) -> Fraction {
 
 pub fn Fraction.multiply(self, other: Fraction) -> Fraction {
   claim if succeeds { same(result.value(), product(@value(), other.value())) }
-  claim if fits(product(@value(), other.value())) { succeeds }
+  claim succeeds == fits(product(@value(), other.value()))
 
   reduced(i128(@numerator) * other.numerator, i128(@denominator) * other.denominator)
 }
@@ -54,6 +61,7 @@ pub fn Fraction.to_float(self) -> F64 { F64(@numerator) / F64(@denominator) }
 fn gcd(a: i128, b: i128) -> i128 {
   require a >= 0, b > 0
   claim result > 0 and a % result == 0 and b % result == 0
+  claim result == euclid(a, b)
 
   if a % b == 0 { b } else { gcd(b, a % b) }
 }
@@ -61,14 +69,29 @@ fn gcd(a: i128, b: i128) -> i128 {
 // Fails only if the fraction is still too large in lowest terms.
 fn reduced(numerator: i128, denominator: i128) -> Fraction {
   require numerator > i128.min_value(), denominator > 0
-  claim if succeeds {
-    same(result.value(), Exact { top: numerator, bottom: denominator })
-  }
+  spec exact = Exact { top: numerator, bottom: denominator }
+  claim if succeeds { same(result.value(), exact) }
+  claim succeeds == fits(exact)
 
-  claim if fits(Exact { top: numerator, bottom: denominator }) { succeeds }
+  // It's in lowest terms.
+  claim if succeeds {
+    every other: Exact {
+      if same(other, exact) { result.denominator <= other.bottom }
+    }
+  }
 
   divisor = gcd(numerator.abs(), denominator)
   (top, bottom) = (numerator / divisor, denominator / divisor)
+  spec lowest = Exact { top, bottom }
+  prove same(lowest, exact)
+  prove every other: Exact {
+    if same(other, exact) {
+      bottom <= other.bottom and (is_short(lowest) or not is_short(other))
+    }
+  } by {
+    is_shortest(exact, lowest, other)
+  }
+
   if top.abs() > Int.max_value() or bottom > Int.max_value() { fail Overflow {} }
   Fraction { numerator: Int(top), denominator: Int(bottom) }
 }

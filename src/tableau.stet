@@ -1,5 +1,6 @@
 // The Butcher tableau of an explicit Runge-Kutta method.
-import ./fraction { Fraction, Overflow }
+import ./exact { Exact, same, sum, whole }
+import ./fraction { Fraction, Overflow, fits, same_sum }
 
 // Each stage has a row of a, with a cell for each earlier stage, so the first row is empty. The
 // weights b have a cell for every stage, which makes them the last row of the same triangle.
@@ -28,10 +29,28 @@ pub fn Tableau.nearest_cell(self, row: Int, column: Int) -> Cell {
   Cell { row: nearest_row, column: column.clamp(0, nearest_row - 1) }
 }
 
+spec fn row_sum(row: [Fraction], count: Int) -> Exact {
+  require 0 <= count <= row.size
+
+  if count == 0 { whole(0) } else { sum(row_sum(row, count - 1), row[count - 1].value()) }
+}
+
 // Returns c for this stage, which is the sum of its row. Fails with Overflow if that doesn't fit.
 fn Tableau.node(self, stage: Size) -> Fraction {
+  require stage < @rows.size
+  spec row = @rows[stage]
+  claim if succeeds { same(result.value(), row_sum(row, row.size)) }
+  claim succeeds == every last in 0..row.size { fits(row_sum(row, last + 1)) }
+
   var total = fraction.zero
-  for value in @rows[stage] { total = total.add(value) }
+  for at, value in @rows[stage] {
+    invariant same(total.value(), row_sum(row, at))
+    invariant every last in 0..at { fits(row_sum(row, last + 1)) }
+
+    proof same_sum(total.value(), value.value(), row_sum(row, at), value.value())
+    total = total.add(value)
+  }
+
   total
 }
 

@@ -2,7 +2,7 @@
 part proofs/weights
 
 import ./exact { Exact, product, replace_in_product, replace_in_sum, same, sum, whole }
-import ./fraction { Fraction }
+import ./fraction { Fraction, fits, same_product, same_sum }
 import ./shapes { branch_at, branch_count, is_same_shape, without_branch }
 import ./tableau { Tableau }
 import ./trees { Tree }
@@ -30,6 +30,34 @@ pub spec fn exact_weight(tableau: Tableau, tree: Tree) -> Exact {
   exact_dot(tableau.rows[tableau.stages()], exact_stage_weights(tableau, tree), tableau.stages())
 }
 
+// These say that every product and every running total in those sums fits in a Fraction.
+spec fn dot_fits(row: [Fraction], values: [Exact], count: Int) -> Bool {
+  require 0 <= count <= row.size, count <= values.size
+
+  every j in 0..count {
+    fits(product(row[j].value(), values[j])) and fits(exact_dot(row, values, j + 1))
+  }
+}
+
+spec fn stage_weights_fit(tableau: Tableau, tree: Tree) -> Bool {
+  :graft(trunk, branch) = tree else return true
+  stage_weights_fit(tableau, trunk)
+    and stage_weights_fit(tableau, branch)
+    and every i in 0..tableau.stages() {
+      dot_fits(tableau.rows[i], exact_stage_weights(tableau, branch), i)
+        and fits(exact_stage_weights(tableau, tree)[i])
+    }
+}
+
+pub spec fn weight_fits(tableau: Tableau, tree: Tree) -> Bool {
+  stage_weights_fit(tableau, tree)
+    and dot_fits(
+      tableau.rows[tableau.stages()],
+      exact_stage_weights(tableau, tree),
+      tableau.stages(),
+    )
+}
+
 spec fn all_same(values: [Fraction], exact: [Exact]) -> Bool {
   values.size == exact.size and every i in 0..values.size { same(values[i].value(), exact[i]) }
 }
@@ -39,19 +67,19 @@ fn dot(row: [Fraction], values: [Fraction], exact: ProofOnly<List<Exact>>) -> Fr
   require row.size <= values.size
   proved require all_same(values, exact)
   claim if succeeds { same(result.value(), exact_dot(row, exact, row.size)) }
+  claim succeeds == dot_fits(row, exact, row.size)
 
   var total = fraction.zero
   for j, coefficient in row {
     // The total has been reduced at every step, but is still the same number as the exact sum.
     invariant same(total.value(), exact_dot(row, exact, j))
+    invariant dot_fits(row, exact, j)
 
-    term = coefficient.multiply(values[j])
-    next = total.add(term)
     spec cell = coefficient.value()
-    spec so_far = exact_dot(row, exact, j)
-    proof replace_in_product(term.value(), cell, values[j].value(), cell, exact[j])
-    proof replace_in_sum(next.value(), total.value(), term.value(), so_far, product(cell, exact[j]))
-    total = next
+    proof same_product(cell, values[j].value(), cell, exact[j])
+    term = coefficient.multiply(values[j])
+    proof same_sum(total.value(), term.value(), exact_dot(row, exact, j), product(cell, exact[j]))
+    total = total.add(term)
   }
 
   total
@@ -59,33 +87,37 @@ fn dot(row: [Fraction], values: [Fraction], exact: ProofOnly<List<Exact>>) -> Fr
 
 fn stage_weights(tableau: Tableau, tree: Tree) -> List<Fraction> {
   claim if succeeds { all_same(result, exact_stage_weights(tableau, tree)) }
+  claim succeeds == stage_weights_fit(tableau, tree)
 
   :graft(trunk, branch) = tree else return List.filled(tableau.stages(), fraction.one)
   (own, below) = (stage_weights(tableau, trunk), stage_weights(tableau, branch))
+  spec exact_own = exact_stage_weights(tableau, trunk)
+  spec exact_below = exact_stage_weights(tableau, branch)
+  spec exact_weights = exact_stage_weights(tableau, tree)
   var weights = List<Fraction>()
   for i in 0..tableau.stages() {
-    invariant all_same(weights, exact_stage_weights(tableau, tree)[..i])
+    invariant all_same(weights, exact_weights[..i])
+    invariant every done in 0..i {
+      dot_fits(tableau.rows[done], exact_below, done) and fits(exact_weights[done])
+    }
 
-    factor = dot(tableau.rows[i], below, proof_only(exact_stage_weights(tableau, branch)))
-    weight = own[i].multiply(factor)
-    spec exact_factor = exact_dot(tableau.rows[i], exact_stage_weights(tableau, branch), i)
-    spec exact_own = exact_stage_weights(tableau, trunk)[i]
-    proof replace_in_product(
-      weight.value(),
+    factor = dot(tableau.rows[i], below, proof_only(exact_below))
+    proof same_product(
       own[i].value(),
       factor.value(),
-      exact_own,
-      exact_factor,
+      exact_own[i],
+      branch_factor(tableau, branch, i),
     )
-    weights.push(weight)
+    weights.push(own[i].multiply(factor))
   }
 
   weights
 }
 
-// Fails with Overflow if any sum or product along the way doesn't fit.
+// Fails with Overflow if any sum or product along the way doesn't fit, and only then.
 pub fn elementary_weight(tableau: Tableau, tree: Tree) -> Fraction {
   claim if succeeds { same(result.value(), exact_weight(tableau, tree)) }
+  claim succeeds == weight_fits(tableau, tree)
 
   weights = stage_weights(tableau, tree)
   dot(tableau.rows[tableau.stages()], weights, proof_only(exact_stage_weights(tableau, tree)))
