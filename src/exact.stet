@@ -13,6 +13,10 @@ pub spec fn product(x: Exact, y: Exact) -> Exact {
   Exact { top: x.top * y.top, bottom: x.bottom * y.bottom }
 }
 
+pub spec fn raised(x: Exact, power: Int) -> Exact {
+  Exact { top: x.top.power(power), bottom: x.bottom.power(power) }
+}
+
 pub spec fn same(x: Exact, y: Exact) -> Bool {
   x.bottom > 0 and y.bottom > 0 and x.top * y.bottom == y.top * x.bottom
 }

@@ -2,9 +2,17 @@
 // the solution stays bounded where |R| is at most 1.
 //
 // R's denominators soon outgrow a Fraction, so this module uses integers of any size.
+part proofs/coefficients
+
 import big { Integer }
+import ./exact {
+  Exact, product, raised, replace_in_product, replace_in_sum, same, same_is_transitive, sum, whole,
+}
+import ./fraction { Fraction }
+import ./one_step { growth, stage_values }
 import ./polynomial { Polynomial }
 import ./tableau { Tableau }
+import ./weights { exact_dot }
 
 // A coefficient of R, in lowest terms.
 pub data Coefficient { numerator: Integer, denominator: Integer }
@@ -19,7 +27,31 @@ pub data Stability {
   ranges: List<StepRange>,
 }
 
+spec fn Coefficient.value(self) -> Exact {
+  Exact { top: @numerator.value(), bottom: @denominator.value() }
+}
+
+// Returns the sum of the polynomial's first `count` terms at z.
+spec fn value_at(coefficients: [Coefficient], z: Exact, count: Int) -> Exact {
+  require 0 <= count <= coefficients.size
+
+  if count == 0 { return whole(0) }
+  term = product(coefficients[count - 1].value(), raised(z, count - 1))
+  sum(value_at(coefficients, z, count - 1), term)
+}
+
+// At every fraction z, the polynomial is what one step of the method multiplies y by.
+spec fn is_growth_of(tableau: Tableau, coefficients: [Coefficient]) -> Bool {
+  every z: Exact {
+    if z.bottom > 0 {
+      same(value_at(coefficients, z, coefficients.size), growth(tableau, z))
+    }
+  }
+}
+
 pub fn of(tableau: Tableau) -> Stability {
+  claim is_growth_of(tableau, result.coefficients)
+
   coefficients = coefficients_of(tableau)
   Stability { ranges: stable_ranges(coefficients), coefficients }
 }
@@ -36,34 +68,86 @@ pub Coefficient is Shown {
 
 // The coefficient of z^k is b A^(k-1) times a column of ones.
 fn coefficients_of(tableau: Tableau) -> List<Coefficient> {
+  claim result.size >= 1 and every coefficient in result { coefficient.denominator.value() > 0 }
+  claim is_growth_of(tableau, result)
+
   one = Integer.from_int(1)
   scale = common_multiple(
     tableau.rows.flat_map(row => row.map(cell => Integer.from_int(cell.denominator)))
   )
-  rows = tableau.rows.map(
-    row => row.map(
-      cell => divide(scale, Integer.from_int(cell.denominator)).mul_int(cell.numerator)
-    )
-  )
+  rows = tableau.rows.map(row => row.map(cell => scaled(cell, scale)))
+  prove is_scaled(tableau, rows, scale.value())
 
   var coefficients: List<Coefficient> = [Coefficient { numerator: one, denominator: one }]
   var column = List.filled(tableau.stages(), one), denominator = one
   while column.any(value => not value.is_zero()) {
-    column = rows.map(row => dot(row, column))
+    invariant coefficients.size >= 1 and are_terms(coefficients, rows, scale.value())
+    invariant denominator.value() == scale.value().power(coefficients.size - 1)
+    invariant column.size == tableau.stages() and is_column(column, rows, coefficients.size - 1)
+
+    column = next_column(rows, column, proof_only(coefficients.size - 1))
     numerator = column.pop() else panic("the last row is b")
     denominator = denominator.mul(scale)
-    divisor = gcd(numerator, denominator)
-    coefficients.push(Coefficient {
-      numerator: divide(numerator, divisor),
-      denominator: divide(denominator, divisor),
-    })
+    coefficients.push(in_lowest_terms(numerator, denominator))
   }
 
-  while coefficients[coefficients.size - 1].numerator.is_zero() { _ = coefficients.pop() }
+  spec untrimmed = coefficients
+  while coefficients[coefficients.size - 1].numerator.is_zero() {
+    invariant 1 <= coefficients.size <= untrimmed.size
+      and coefficients == untrimmed[..coefficients.size]
+    invariant every k in coefficients.size..untrimmed.size { untrimmed[k].numerator.value() == 0 }
+
+    _ = coefficients.pop()
+  }
+
+  prove is_growth_of(tableau, coefficients) by {
+    terms_give_growth(tableau, rows, scale.value(), untrimmed, coefficients.size)
+  }
+
   coefficients
 }
 
+// Returns the cell times `scale`, which is a multiple of its denominator.
+fn scaled(cell: Fraction, scale: Integer) -> Integer {
+  claim result.value() * cell.denominator == scale.value() * cell.numerator
+
+  divide(scale, Integer.from_int(cell.denominator)).mul_int(cell.numerator)
+}
+
+// Multiplies a column by the rows. It has been multiplied by them `power` times already.
+fn next_column(rows: [List<Integer>], column: [Integer], power: ProofOnly<Int>) -> List<Integer> {
+  proved require is_triangular(rows) and power >= 0
+  proved require column.size == rows.size - 1 and is_column(column, rows, power)
+  claim result.size == rows.size and is_column(result, rows, power + 1)
+
+  var next = List<Integer>()
+  for i, row in rows {
+    invariant next.size == i and is_column(next, rows, power + 1)
+
+    var total = Integer.from_int(0)
+    for j, cell in row {
+      invariant total.value() == row_total(rows, power, i, j)
+
+      total = total.add(cell.mul(column[j]))
+    }
+
+    next.push(total)
+  }
+
+  next
+}
+
+fn in_lowest_terms(numerator: Integer, denominator: Integer) -> Coefficient {
+  proved require denominator.value() > 0
+  claim same(result.value(), Exact { top: numerator.value(), bottom: denominator.value() })
+
+  divisor = gcd(numerator, denominator)
+  Coefficient { numerator: divide(numerator, divisor), denominator: divide(denominator, divisor) }
+}
+
 fn stable_ranges(coefficients: [Coefficient]) -> List<StepRange> {
+  proved require every coefficient in coefficients { coefficient.denominator.value() > 0 }
+
   // These are R(-h) - 1 and -R(-h) - 1, scaled to whole numbers. A step size is stable unless one
   // of them is positive.
   scale = common_multiple(coefficients.map(coefficient => coefficient.denominator))
@@ -71,9 +155,9 @@ fn stable_ranges(coefficients: [Coefficient]) -> List<StepRange> {
   var below = Polynomial { coefficients: [scale.mul_int(-2)] }
   for power in 1..coefficients.size {
     Coefficient { numerator, denominator } = coefficients[power]
-    scaled = divide(scale, denominator).mul(numerator).mul_int(if power % 2 == 0 { 1 } else { -1 })
-    below.coefficients.push(scaled.neg())
-    above.coefficients.push(scaled)
+    term = divide(scale, denominator).mul(numerator).mul_int(if power % 2 == 0 { 1 } else { -1 })
+    below.coefficients.push(term.neg())
+    above.coefficients.push(term)
   }
 
   // A step of 0 is stable, and each sign change goes from stable to unstable or back.
@@ -112,23 +196,31 @@ fn rounded(x: F64, significant_digits: Int, is_upward: Bool) -> F64 {
   )
 }
 
-fn dot(row: [Integer], column: [Integer]) -> Integer {
-  var total = Integer.from_int(0)
-  for position, cell in row { total = total.add(cell.mul(column[position])) }
-  total
-}
-
 fn common_multiple(numbers: [Integer]) -> Integer {
+  proved require every number in numbers { number.value() > 0 }
+  claim result.value() > 0
+
   var multiple = Integer.from_int(1)
   for number in numbers {
+    invariant multiple.value() > 0
+
     multiple = multiple.mul(divide(number, gcd(multiple, number)))
   }
 
   multiple
 }
 
-fn gcd(x: Integer, y: Integer) -> Integer { x.magnitude.gcd(y.magnitude).to_integer() }
+fn gcd(x: Integer, y: Integer) -> Integer {
+  claim result.value() >= 0
 
+  x.magnitude.gcd(y.magnitude).to_integer()
+}
+
+// The library's gcd isn't proved, so the proofs rely on this check that nothing is left over.
 fn divide(multiple: Integer, divisor: Integer) -> Integer {
-  (multiple.div_rem_floor(divisor) else panic("a denominator is never 0")).quotient
+  claim divisor.value() != 0 and result.value() * divisor.value() == multiple.value()
+
+  division = multiple.div_rem_floor(divisor) else panic("a denominator is never 0")
+  if not division.remainder.is_zero() { panic("it's a multiple of the divisor") }
+  division.quotient
 }

@@ -8,7 +8,7 @@ import ./tableau { Tableau }
 import ./trees { Tree }
 
 // Returns the sum of row[j] * values[j] over the first `count` cells.
-spec fn exact_dot(row: [Fraction], values: [Exact], count: Int) -> Exact {
+pub spec fn exact_dot(row: [Fraction], values: [Exact], count: Int) -> Exact {
   require 0 <= count <= row.size, count <= values.size
 
   if count == 0 { return whole(0) }
