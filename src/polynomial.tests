@@ -19,3 +19,8 @@ test "touching zero from below isn't a sign change" {
   expect of([-1, 6, -9]).sign_changes().is_empty()
   expect of([5]).sign_changes().is_empty() and of([]).sign_changes().is_empty()
 }
+
+expect of([1, 1]).times(of([-1, 0, 2])) == of([-1, -1, 2, 2])
+
+// This is 1 + x² at (1 + 2x) / (3 - x).
+expect of([1, 0, 1]).at_ratio(of([1, 2]), of([3, -1])) == of([10, -2, 5])
