@@ -21,6 +21,10 @@ pub spec fn same(x: Exact, y: Exact) -> Bool {
   x.bottom > 0 and y.bottom > 0 and x.top * y.bottom == y.top * x.bottom
 }
 
+pub spec fn at_most(x: Exact, y: Exact) -> Bool {
+  x.bottom > 0 and y.bottom > 0 and x.top * y.bottom <= y.top * x.bottom
+}
+
 pub proof fn same_is_transitive(x: Exact, y: Exact, z: Exact) {
   require same(x, y), same(y, z)
   claim same(x, z)

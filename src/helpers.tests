@@ -1,5 +1,7 @@
+import big { Integer }
 import sim { Sim }
 import ./methods { written }
+import ./polynomial { Polynomial }
 import ./stability { Stability }
 import ./tableau { Tableau }
 
@@ -25,4 +27,8 @@ pub fn is_lost_to_rounding(found: Stability, step: F64) -> Bool {
   found.ranges.any(
     range => range.from <= step * 1.001 and step * 0.999 <= (range.to else F64.infinity())
   )
+}
+
+pub fn polynomial_with(coefficients: [Int]) -> Polynomial {
+  Polynomial { coefficients: coefficients.map(number => Integer.from_int(number)) }
 }
