@@ -145,7 +145,7 @@ pub fn Polynomial.is_positive_at(self, x: F64) -> Bool {
   total.sign() > 0
 }
 
-fn Polynomial.derivative(self) -> Polynomial {
+pub fn Polynomial.derivative(self) -> Polynomial {
   coefficients = List.filled_by(@coefficients.size - 1, k => @coefficients[k + 1].mul_int(k + 1))
   Polynomial { coefficients }
 }

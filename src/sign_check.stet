@@ -8,10 +8,14 @@ part proofs/sign_check
 import big { Integer }
 import ./exact { Exact, at_most, same }
 import ./polynomial { Polynomial, as_fraction, first_terms, printed, same_sign }
+import ./square_factors { without_squares }
 
 // The search gives up on a range that's narrower than its upper end by this many bits. That's far
 // finer than an F64, so that a near miss isn't taken for a sign change.
 const finest_bits = 256
+
+// Looking for square factors is slow and seldom needed, so a shallow search comes first.
+const first_bits = 16
 
 // The numbers from low / bottom to high / bottom, with both included.
 data Span { low: Integer, high: Integer, bottom: Integer }
@@ -42,7 +46,8 @@ pub fn find_doubt(polynomial: Polynomial, from: F64, to: F64) -> F64? {
     if at_most(printed(from), x) and at_most(x, printed(to)) { span.has(x) }
   }
 
-  search(polynomial, span, finest_bits)
+  if search(polynomial, span, first_bits) is none { return none }
+  search(without_squares(polynomial), span, finest_bits)
 }
 
 fn search(polynomial: Polynomial, span: Span, bits: Size) -> F64? {

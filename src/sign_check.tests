@@ -20,6 +20,12 @@ test "a peak that's positive only between two F64s is found, and a near miss pas
   expect find_doubt(peak(-1), 0.0, 10.0) is none
 }
 
+test "a polynomial that only touches 0 passes, and one that flattens as it crosses doesn't" {
+  expect find_doubt(peak(0), 0.0, 10.0) is none
+  expect find_doubt(peak(0).times(polynomial_with([-4, 3])), 0.0, 10.0) is some(doubt)
+    and doubt < 1.34
+}
+
 test "the search ends if the polynomial is positive just above 0" {
   steep = Polynomial {
     coefficients: [Integer.from_int(0), Integer.from_int(1), Integer.from_int(-1).shl(2000)],

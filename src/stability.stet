@@ -9,6 +9,7 @@ import ./exact {
   Exact, product, raised, replace_in_product, replace_in_sum, same, same_is_transitive, sum, whole,
 }
 import ./fraction { Fraction }
+import ./integers { common_multiple, divide, gcd }
 import ./one_step { growth, stage_values }
 import ./polynomial { Polynomial }
 import ./tableau { Tableau }
@@ -194,33 +195,4 @@ fn rounded(x: F64, significant_digits: Int, is_upward: Bool) -> F64 {
     if is_upward { digits.ceil_div(unit) } else { digits / unit },
     exponent + dropped,
   )
-}
-
-fn common_multiple(numbers: [Integer]) -> Integer {
-  proved require every number in numbers { number.value() > 0 }
-  claim result.value() > 0
-
-  var multiple = Integer.from_int(1)
-  for number in numbers {
-    invariant multiple.value() > 0
-
-    multiple = multiple.mul(divide(number, gcd(multiple, number)))
-  }
-
-  multiple
-}
-
-fn gcd(x: Integer, y: Integer) -> Integer {
-  claim result.value() >= 0
-
-  x.magnitude.gcd(y.magnitude).to_integer()
-}
-
-// The library's gcd isn't proved, so the proofs rely on this check that nothing is left over.
-fn divide(multiple: Integer, divisor: Integer) -> Integer {
-  claim divisor.value() != 0 and result.value() * divisor.value() == multiple.value()
-
-  division = multiple.div_rem_floor(divisor) else panic("a denominator is never 0")
-  if not division.remainder.is_zero() { panic("it's a multiple of the divisor") }
-  division.quotient
 }
