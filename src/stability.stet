@@ -2,16 +2,18 @@
 // the solution stays bounded where |R| is at most 1.
 //
 // R's denominators soon outgrow a Fraction, so this module uses integers of any size.
-part proofs/coefficients
+part proofs/coefficients, proofs/ranges
 
 import big { Integer }
 import ./exact {
-  Exact, product, raised, replace_in_product, replace_in_sum, same, same_is_transitive, sum, whole,
+  Exact, at_most, product, raised, replace_in_product, replace_in_sum, same, same_is_transitive,
+  sum, whole,
 }
 import ./fraction { Fraction }
 import ./integers { common_multiple, divide, gcd }
 import ./one_step { growth, stage_values }
-import ./polynomial { Polynomial }
+import ./polynomial { Polynomial, first_terms, printed }
+import ./sign_check { find_doubt, is_never_positive }
 import ./tableau { Tableau }
 import ./weights { exact_dot }
 
@@ -50,8 +52,28 @@ spec fn is_growth_of(tableau: Tableau, coefficients: [Coefficient]) -> Bool {
   }
 }
 
+// The ends are the decimals that the user is shown.
+spec fn StepRange.has(self, h: Exact) -> Bool {
+  h.top >= 0
+    and at_most(printed(@from), h)
+    and if @to is some(to) { at_most(h, printed(to)) } else { true }
+}
+
+spec fn negated(x: Exact) -> Exact { Exact { top: -x.top, bottom: x.bottom } }
+
+spec fn is_within_one(x: Exact) -> Bool { at_most(whole(-1), x) and at_most(x, whole(1)) }
+
 pub fn of(tableau: Tableau) -> Stability {
   claim is_growth_of(tableau, result.coefficients)
+
+  // At no step size in any range does a step of the method make the solution of y' = -y grow.
+  claim every range in result.ranges {
+    every h: Exact {
+      if range.has(h) { is_within_one(growth(tableau, negated(h))) }
+    }
+  } by {
+    growth_is_bounded(tableau, result.coefficients, range)
+  }
 
   coefficients = coefficients_of(tableau)
   Stability { ranges: stable_ranges(coefficients), coefficients }
@@ -146,45 +168,118 @@ fn in_lowest_terms(numerator: Integer, denominator: Integer) -> Coefficient {
   Coefficient { numerator: divide(numerator, divisor), denominator: divide(denominator, divisor) }
 }
 
-fn stable_ranges(coefficients: [Coefficient]) -> List<StepRange> {
-  proved require every coefficient in coefficients { coefficient.denominator.value() > 0 }
+// These are R(-h) - 1 and -R(-h) - 1, scaled to whole numbers. A step size is stable unless one of
+// them is positive.
+data Excess { above: Polynomial, below: Polynomial }
 
-  // These are R(-h) - 1 and -R(-h) - 1, scaled to whole numbers. A step size is stable unless one
-  // of them is positive.
-  scale = common_multiple(coefficients.map(coefficient => coefficient.denominator))
-  var above = Polynomial { coefficients: [Integer.from_int(0)] }
-  var below = Polynomial { coefficients: [scale.mul_int(-2)] }
-  for power in 1..coefficients.size {
-    Coefficient { numerator, denominator } = coefficients[power]
-    term = divide(scale, denominator).mul(numerator).mul_int(if power % 2 == 0 { 1 } else { -1 })
-    below.coefficients.push(term.neg())
-    above.coefficients.push(term)
+spec fn Excess.allows(self, h: Exact) -> Bool {
+  @above.scaled_value(h) <= 0 and @below.scaled_value(h) <= 0
+}
+
+spec fn Excess.allows_all(self, range: StepRange) -> Bool {
+  every h: Exact {
+    if range.has(h) { @allows(h) }
+  }
+}
+
+spec fn is_bounded_at(coefficients: [Coefficient], h: Exact) -> Bool {
+  is_within_one(value_at(coefficients, negated(h), coefficients.size))
+}
+
+fn excess_of(coefficients: [Coefficient]) -> Excess {
+  proved require coefficients.size >= 1
+  proved require every coefficient in coefficients { coefficient.denominator.value() > 0 }
+  claim result.above.coefficients.size >= 1 and result.below.coefficients.size >= 1
+  claim every h: Exact {
+    if h.bottom > 0 and result.allows(h) { is_bounded_at(coefficients, h) }
   }
 
-  // A step of 0 is stable, and each sign change goes from stable to unstable or back.
-  edges = ([0.0] + above.sign_changes() + below.sign_changes()).sorted_by(edge => edge)
-  var ranges = List<StepRange>()
-  for ends in edges.chunks(2) {
-    if ends is [from, to] {
-      // R can cross from above 1 to below -1 between one F64 and the next.
-      is_stable = not above.is_positive_at(to) and not below.is_positive_at(to)
-      if to > 0.0 and is_stable { ranges.push(rounded_inward(from, to)) }
-    } else {
-      ranges.push(StepRange { from: ends[0], to: none })
+  scale = common_multiple(coefficients.map(coefficient => coefficient.denominator))
+  var above = List<Integer>(), below = List<Integer>()
+  for power, coefficient in coefficients {
+    invariant above.size == power and are_excess_terms(coefficients, above, below, scale.value())
+
+    sign = if power % 2 == 0 { 1 } else { -1 }
+    term = divide(scale, coefficient.denominator).mul(coefficient.numerator).mul_int(sign)
+    one = if power == 0 { copy scale } else { Integer.from_int(0) }
+    above.push(term.sub(one))
+    below.push(term.neg().sub(one))
+  }
+
+  excess = Excess {
+    above: Polynomial { coefficients: above },
+    below: Polynomial { coefficients: below },
+  }
+
+  prove every h: Exact {
+    if h.bottom > 0 and excess.allows(h) { is_bounded_at(coefficients, h) }
+  } by {
+    excess_follows_value(coefficients, excess, scale.value(), h, coefficients.size)
+    bounded_by_excess(
+      value_at(coefficients, negated(h), coefficients.size),
+      excess.above.scaled_value(h),
+      scale.value() * h.bottom.power(coefficients.size - 1),
+    )
+  }
+
+  excess
+}
+
+// A quick search among the F64s proposes the ranges, and an exact check decides what's kept.
+fn stable_ranges(coefficients: [Coefficient]) -> List<StepRange> {
+  proved require coefficients.size >= 1
+  proved require every coefficient in coefficients { coefficient.denominator.value() > 0 }
+  claim every range in result {
+    every h: Exact {
+      if range.has(h) { is_bounded_at(coefficients, h) }
     }
+  }
+
+  excess = excess_of(coefficients)
+  if is_never_positive(excess.above) and is_never_positive(excess.below) {
+    return [StepRange { from: 0.0, to: none }]
+  }
+
+  var ranges = List<StepRange>()
+  for (from, to) in excess.proposed_ranges() {
+    invariant every range in ranges { excess.allows_all(range) }
+
+    ranges.append(excess.confirmed(from, to))
   }
 
   ranges
 }
 
+fn Excess.proposed_ranges(self) -> List<(F64, F64)> {
+  // A step of 0 is stable, and each sign change goes from stable to unstable or back.
+  edges = ([0.0] + @above.sign_changes() + @below.sign_changes()).sorted_by(edge => edge)
+  ranges = edges.chunks(2).map(ends => (ends[0], ends.get(1) else F64.max_value()))
+
+  // R can cross from above 1 to below -1 between one F64 and the next.
+  ranges.filter(((_, to)) => not @above.is_positive_at(to) and not @below.is_positive_at(to))
+}
+
+// Returns the range with its ends rounded, or its parts on each side of a gap that the search
+// missed.
+fn Excess.confirmed(self, from: F64, to: F64) -> List<StepRange> {
+  require @above.coefficients.size >= 1, @below.coefficients.size >= 1
+  claim every range in result { @allows_all(range) }
+
+  if to <= 0.0 or to < from { return [] }
+  (low, high) = rounded_inward(from, to)
+  doubt = find_doubt(@above, low, high) else find_doubt(@below, low, high)
+  some(gap) = doubt else return [StepRange { from: low, to: high }]
+  @confirmed(from, gap.nextafter(0.0)) + @confirmed(gap.nextafter(F64.infinity()), to)
+}
+
 // Rounds to four significant digits, or to more if the range is too narrow for that.
-fn rounded_inward(from: F64, to: F64) -> StepRange {
+fn rounded_inward(from: F64, to: F64) -> (F64, F64) {
   for digits in 4..17 {
     (low, high) = (rounded(from, digits, is_upward: true), rounded(to, digits, is_upward: false))
-    if low < high { return StepRange { from: low, to: high } }
+    if low < high { return (low, high) }
   }
 
-  StepRange { from, to }
+  (from, to)
 }
 
 fn rounded(x: F64, significant_digits: Int, is_upward: Bool) -> F64 {

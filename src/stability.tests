@@ -1,3 +1,4 @@
+import ./helpers { filled_tableau }
 import ./methods { Method, written }
 
 fn polynomial_of(tableau: Tableau) -> Text {
@@ -33,12 +34,42 @@ test "the largest stable steps are the textbook's, rounded down" {
 
 test "a Chebyshev method stays stable where R only touches -1" {
   expect ranges_of(["1/8", "0 1"]) == [(0.0, 8.0)]
+  expect ranges_of(["9/8", "2 1"]) == [(0.0, 2.666)]
   expect ranges_of(["1/27", "0 4/27", "0 0 1"]) == [(0.0, 18.0)]
 }
 
 test "a gap in the stable step sizes is found, however narrow" {
   expect ranges_of(["1/9", "0 1"]) == [(0.0, 3.0), (6.0, 9.0)]
   expect ranges_of(["0.124999999999999999", "0 1"]) == [(0.0, 3.999), (4.001, 8.0)]
+}
+
+test "a gap is found even if it's narrower than an F64" {
+  // R(-4/3) is -1 - 2e-34.
+  weights = "1.99999999999999999 1.00000000000000001"
+  expect ranges_of(["899999999999999991/800000000000000000", weights])
+    == [(0.0, 1.333), (1.334, 2.666)]
+}
+
+test "a range stays whole where R misses -1 by less than an F64 can tell" {
+  // R(-4/3) is -1 + 2e-34.
+  weights = "199999999999999997/99999999999999999 100000000000000000/99999999999999999"
+  expect ranges_of(["900000000000000000/800000000000000008", weights]) == [(0.0, 2.666)]
+}
+
+test "a Chebyshev method's range is whole, though it touches 1 and -1 at irrational step sizes" {
+  stages = each(4, 7, 12)
+  square = stages * stages
+  tableau = filled_tableau(stages, (row, column) => {
+    power = stages - row
+    if column + 1 < row { return "0" }
+    if power == 0 {
+      "1"
+    } else {
+      "{square - power * power}/{square * (2 * power + 1) * (power + 1)}"
+    }
+  })
+
+  expect of(tableau).ranges == [StepRange { from: 0.0, to: F64(2 * square) }]
 }
 
 test "a method can be stable at no step size, at large ones only, or at all of them" {
