@@ -1,4 +1,5 @@
-import ./helpers { filled_tableau }
+import sim { Sim }
+import ./helpers { filled_tableau, is_lost_to_rounding }
 import ./methods { Method, written }
 
 fn polynomial_of(tableau: Tableau) -> Text {
@@ -82,4 +83,41 @@ test "a method can be stable at no step size, at large ones only, or at all of t
 test "a range that's narrower than four digits gets more" {
   expect ranges_of(["1/1000", "0 1"]) == [(0.0, 2.004), (998.0, 1000.0)]
   expect ranges_of(["1/1000000", "0 1"])[1] == (999998.0, 1000000.0)
+}
+
+// Takes one step of y' = -y from y = 1 with h = top / bottom, stage by stage, in exact fractions.
+// Each cell has to be a whole number of `unit`ths.
+fn stays_bounded(tableau: Tableau, unit: Int, top: Int, bottom: Int) -> Bool {
+  // Every stage is a whole number of these.
+  step_unit = Integer.from_int(unit).mul_int(bottom)
+  one = step_unit.pow(tableau.stages())
+  var stages = List<Integer>()
+  for row in tableau.rows {
+    var slope = Integer.from_int(0)
+    for stage, cell in row {
+      slope = slope.add(stages[stage].mul_int(cell.numerator).mul_int(unit / cell.denominator))
+    }
+
+    stages.push(one.sub(divide(slope.mul_int(top), step_unit)))
+  }
+
+  stages[tableau.stages()].abs().compare(one) <= 0
+}
+
+type Stages = Int where 1 <= it <= 12
+
+// The proofs would let a stable step size be left out.
+test "with many stages and 16-digit cells, just the stable step sizes are listed" (stages: Stages) {
+  set_time_limit(120s)
+  unit = 10.pow(16)
+  tableau = filled_tableau(
+    stages,
+    (_, _) => "{(Sim.below(1500) - 500) * 10.pow(13) + Sim.below(1_000_000)}/{unit}",
+  )
+  found = of(tableau)
+  for thirty_seconds in 1..200 {
+    h = F64(thirty_seconds) / 32.0
+    is_stable = stays_bounded(tableau, unit, thirty_seconds, 32)
+    expect if is_stable { is_lost_to_rounding(found, h) } else { not found.allows(h) }
+  }
 }
