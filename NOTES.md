@@ -17,13 +17,15 @@
 7. A method that I saved comes back exactly, and a failed save never destroys it.
 
 ## Other rules
-- A decimal is taken exactly, so 0.333 isn't 1/3. A value that doesn't fit is refused as an overflow.
+- A decimal is taken exactly, so 0.333 isn't 1/3. A value that doesn't fit is refused as an overflow,
+  and so may one that's typed with more than 38 digits.
 - An overflow withholds an order even if the method has it. The order is called undecided unless
   another of its conditions plainly fails.
 - A condition's cells include those that are 0 now, and a node stands for the cells of its row. A
   table with too few stages for a tree has no cells in that sum, and the screen says how many it needs.
 - There's no limit on the number of stages. A table that doesn't fit on the screen scrolls, and
   a number that its edge would cut is drawn as `…`.
+- A line of cells that goes on ends in `↓`.
 - The stable step sizes are those of y' = -y, and include |R| = 1. For y' = -ky, divide them by k.
   Every range is listed, with its ends rounded inward to four digits, or more if it's narrow. A gap
   splits a range however narrow it is. So does a place where the exact check can't tell.

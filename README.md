@@ -32,18 +32,48 @@ step sizes and the measured errors. Only `a` and `b` are read back, so you can w
     {"a": [[], ["1/2"]], "b": ["0", "1"]}
 
 ## What's proved
-For every table, against sums of fractions that have no size limit:
-- An order is awarded only if the condition of every generated tree up to that order holds exactly.
-- A condition that overflowed is never counted toward an order.
+These hold for every table, against fractions that have no size limit. They're about the values that
+are worked out, and stop before those become text or pictures. None says that the work ends, or
+that it can't panic.
+
+**Orders**
+- There's exactly one condition for each rooted tree of up to five nodes, and no other. Each requires
+  one over its tree's density. Trees and densities are defined for this in src/shapes.stet.
+- An order is awarded only if the condition of every rooted tree up to that size holds exactly.
 - A condition that's found to hold does, and one that's found to fail does, with that actual value.
 - An order of five or less is withheld only if one of the conditions up to it failed or overflowed.
-- The verdict that's kept with a table is that table's.
+- Each node c is the sum of its row, unless it overflows.
+
+**Overflow**
+- A condition that overflowed is never counted toward an order.
+- A condition or a node overflows if, and only if, one of its products or running totals can't be
+  written with a numerator and a denominator within 2^63 - 1. Sums are taken from left to right.
+
+**Stability**
+- At every fraction z, R(z) is what one step of the method multiplies y by, when it's run stage by
+  stage as in src/one_step.stet.
+- At every fraction h in a listed range, one step of y' = -y multiplies y by at most 1 in size. The
+  range's ends are the decimals that are shown. The search for ranges isn't proved: an exact check,
+  which is, decides what's listed. That no stable step size is left out is only tested.
+
+**Results and saving**
+- The verdict, the stability and the measured errors that are kept with a table are that table's.
+- A save writes the encoding of the table that it's given, with those results, and work counts as
+  saved only once the write has succeeded. Nothing else writes a file.
+
+## What's checked as it runs
+- The library's gcd of large integers isn't proved. So each division by one is checked to leave
+  nothing over, and panics if it does.
 
 ## What's only tested
-- That the generated trees are all 17, once each, with the right sizes, densities and formulas.
-- That an overflow isn't reported for no reason. The proof would allow that, so the tests check that
-  nine well-known methods get their orders.
+- That every stable step size is listed, but for the rounding of a range's ends. The ranges are
+  compared with running the method exactly, up to twelve stages, and with Chebyshev methods.
+- The plots, which are in floating point. Their shading, axes and labels are compared with running
+  the method, up to eight stages and eight steps of zoom each way.
+- The measured errors, which are in floating point too.
+- The conditions' formulas, and when an order is called undecided.
 - That the cells listed for a condition are just those that can change its sum, up to seven stages.
-- The stable step sizes. They're found in exact arithmetic, and compared with running the method.
-- The plot and the measured errors, which are in floating point.
-- Reading fractions, the screen, the keys, and saving, including crashes and a full disk.
+- That a number in the table is drawn whole or not at all, that each failed condition can be read in
+  full, up to 40 stages, and that each stable range and all of R(z) can be.
+- Reading and writing fractions, the rest of the screen, and the keys.
+- That a saved method comes back exactly, and survives a crash or a full disk.
