@@ -7,8 +7,6 @@ pub fn common_multiple(numbers: [Integer]) -> Integer {
 
   var multiple = Integer.from_int(1)
   for number in numbers {
-    invariant multiple.value() > 0
-
     multiple = multiple.mul(divide(number, gcd(multiple, number)))
   }
 

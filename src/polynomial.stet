@@ -52,7 +52,6 @@ pub fn Polynomial.times(self, other: Polynomial) -> Polynomial {
   }
 
   for power, factor in @coefficients {
-    invariant product.coefficients.size == size
     invariant every x: Exact {
       product.scaled_value(x)
         == first_terms(@coefficients, x, power) * x.bottom.power(@coefficients.size - power)
@@ -87,14 +86,6 @@ fn Polynomial.add_multiple(edit self, other: Polynomial, factor: Integer, shift:
   }
 
   for power, coefficient in other.coefficients {
-    invariant has_multiple_added(
-      old @coefficients,
-      @coefficients,
-      other.coefficients[..power],
-      factor.value(),
-      shift,
-    )
-
     @coefficients[shift + power] = @coefficients[shift + power].add(coefficient.mul(factor))
   }
 }

@@ -86,6 +86,8 @@ fn search(polynomial: Polynomial, span: Span, bits: Size) -> F64? {
   (middle, halved) = (low.add(high), bottom.mul_int(2))
   lower = Span { low: low.mul_int(2), high: middle, bottom: halved }
   upper = Span { low: middle, high: high.mul_int(2), bottom: halved }
+
+  // The halves leave nothing out.
   prove every x: Exact {
     if span.has(x) { lower.has(x) or upper.has(x) }
   }

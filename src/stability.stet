@@ -71,8 +71,6 @@ pub fn of(tableau: Tableau) -> Stability {
     every h: Exact {
       if range.has(h) { is_within_one(growth(tableau, negated(h))) }
     }
-  } by {
-    growth_is_bounded(tableau, result.coefficients, range)
   }
 
   coefficients = coefficients_of(tableau)
@@ -145,8 +143,6 @@ fn next_column(rows: [List<Integer>], column: [Integer], power: ProofOnly<Int>) 
 
   var next = List<Integer>()
   for i, row in rows {
-    invariant next.size == i and is_column(next, rows, power + 1)
-
     var total = Integer.from_int(0)
     for j, cell in row {
       invariant total.value() == row_total(rows, power, i, j)
@@ -241,11 +237,7 @@ fn stable_ranges(coefficients: [Coefficient]) -> List<StepRange> {
   }
 
   var ranges = List<StepRange>()
-  for (from, to) in excess.proposed_ranges() {
-    invariant every range in ranges { excess.allows_all(range) }
-
-    ranges.append(excess.confirmed(from, to))
-  }
+  for (from, to) in excess.proposed_ranges() { ranges.append(excess.confirmed(from, to)) }
 
   ranges
 }

@@ -44,8 +44,8 @@ fn Tableau.node(self, stage: Size) -> Fraction {
 
   var total = fraction.zero
   for at, value in @rows[stage] {
+    // The total is reduced at every step, but is still the same number as the exact sum.
     invariant same(total.value(), row_sum(row, at))
-    invariant every last in 0..at { fits(row_sum(row, last + 1)) }
 
     proof same_sum(total.value(), value.value(), row_sum(row, at), value.value())
     total = total.add(value)

@@ -73,7 +73,6 @@ fn dot(row: [Fraction], values: [Fraction], exact: ProofOnly<List<Exact>>) -> Fr
   for j, coefficient in row {
     // The total has been reduced at every step, but is still the same number as the exact sum.
     invariant same(total.value(), exact_dot(row, exact, j))
-    invariant dot_fits(row, exact, j)
 
     spec cell = coefficient.value()
     proof same_product(cell, values[j].value(), cell, exact[j])

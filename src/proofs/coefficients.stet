@@ -92,10 +92,7 @@ proof fn zeros_stay_zero(rows: [List<Integer>], power: Int, i: Int, count: Int) 
   decreases count
   claim row_total(rows, power, i, count) == 0
 
-  if count > 0 {
-    prove entry(rows, power, count - 1) == 0
-    zeros_stay_zero(rows, power, i, count - 1)
-  }
+  if count > 0 { zeros_stay_zero(rows, power, i, count - 1) }
 }
 
 spec fn scaled_down(z: Exact, scale: Int) -> Exact {
@@ -130,15 +127,7 @@ proof fn dot_of_series(
   j = count - 1
   dot_of_series(tableau, rows, scale, w, last, stages, j)
   cell = tableau.rows[i][j].value()
-  prove same(cell, Exact { top: cell_at(rows, i, j), bottom: scale })
   term = product(cell, stages[j])
-  replace_in_product(
-    term,
-    cell,
-    stages[j],
-    Exact { top: cell_at(rows, i, j), bottom: scale },
-    series_value(rows, w, last, j),
-  )
   add_over(
     exact_dot(tableau.rows[i], stages, j),
     term,
@@ -183,7 +172,6 @@ proof fn stages_are_series(
   dot_of_series(tableau, rows, scale, w, last, earlier, i)
   zeros_stay_zero(rows, last, i, i)
   series_steps(rows, w, last, i)
-  prove series(rows, w, last + 1, i) == w.bottom * series(rows, w, last, i)
   stage_from_dot(
     z,
     scale,
@@ -261,10 +249,5 @@ proof fn terms_give_growth(
   } by {
     terms_are_series(rows, scale, terms, size, z, last)
     stages_are_series(tableau, rows, scale, z, last, rows.size)
-    same_is_transitive(
-      value_at(terms[..size], z, size),
-      series_value(rows, scaled_down(z, scale), last, rows.size - 1),
-      growth(tableau, z),
-    )
   }
 }

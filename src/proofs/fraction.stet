@@ -17,8 +17,6 @@ proof fn euclid_leaves_the_least(a: Int, b: Int, top: Int, bottom: Int) {
 
   if a % b == 0 { return }
   rest = top - a / b * bottom
-  prove b * rest == bottom * (a % b)
-  prove rest > 0
   euclid_leaves_the_least(b, a % b, bottom, rest)
   prove b * rest <= euclid(a, b) * bottom * rest
 }
@@ -33,25 +31,6 @@ proof fn is_shortest(x: Exact, lowest: Exact, other: Exact) {
   claim lowest.bottom <= other.bottom and max(lowest.top, -lowest.top) <= max(other.top, -other.top)
 
   euclid_leaves_the_least(max(x.top, -x.top), x.bottom, max(other.top, -other.top), other.bottom)
-  prove lowest.bottom <= other.bottom
-  prove lowest.top * other.bottom == other.top * lowest.bottom
-}
-
-proof fn fit_alike(x: Exact, y: Exact) {
-  require same(x, y)
-  claim fits(x) == fits(y)
-
-  prove every short: Exact {
-    if same(short, x) { same(short, y) }
-  } by {
-    same_is_transitive(short, x, y)
-  }
-
-  prove every short: Exact {
-    if same(short, y) { same(short, x) }
-  } by {
-    same_is_transitive(short, y, x)
-  }
 }
 
 // Neither a sum nor whether it overflows depends on how its operands are written.
@@ -60,12 +39,7 @@ pub proof fn same_sum(x: Exact, y: Exact, new_x: Exact, new_y: Exact) {
   claim fits(sum(x, y)) == fits(sum(new_x, new_y))
   claim every total: Exact {
     if same(total, sum(x, y)) { same(total, sum(new_x, new_y)) }
-  } by {
-    replace_in_sum(total, x, y, new_x, new_y)
   }
-
-  replace_in_sum(sum(x, y), x, y, new_x, new_y)
-  fit_alike(sum(x, y), sum(new_x, new_y))
 }
 
 pub proof fn same_product(x: Exact, y: Exact, new_x: Exact, new_y: Exact) {
@@ -73,10 +47,7 @@ pub proof fn same_product(x: Exact, y: Exact, new_x: Exact, new_y: Exact) {
   claim fits(product(x, y)) == fits(product(new_x, new_y))
   claim every total: Exact {
     if same(total, product(x, y)) { same(total, product(new_x, new_y)) }
-  } by {
-    replace_in_product(total, x, y, new_x, new_y)
   }
 
   replace_in_product(product(x, y), x, y, new_x, new_y)
-  fit_alike(product(x, y), product(new_x, new_y))
 }

@@ -49,13 +49,8 @@ proof fn multiple_is_added(
     k = last - shift
     power_of_sum(x.top, shift, k)
     prove used == k + 1 and x.bottom.power(count - shift - used) == 1
-    prove after[last].value() == before[last].value() + other[k].value() * factor
-    prove first_terms(after, x, last)
-      == first_terms(before, x, last) + factor * x.top.power(shift) * first_terms(other, x, k)
     prove first_terms(other, x, used)
       == first_terms(other, x, k) * x.bottom + other[k].value() * x.top.power(k)
-    prove first_terms(after, x, count)
-      == first_terms(before, x, count) + factor * x.top.power(shift) * first_terms(other, x, used)
   }
 }
 

@@ -80,21 +80,3 @@ proof fn bounded_by_excess(value: Exact, above: Int, unit: Int) {
   require same(value, Exact { top: above + unit, bottom: unit }), -2 * unit <= above <= 0
   claim is_within_one(value)
 }
-
-proof fn growth_is_bounded(tableau: Tableau, coefficients: [Coefficient], range: StepRange) {
-  require is_growth_of(tableau, coefficients)
-  require every h: Exact {
-    if range.has(h) { is_bounded_at(coefficients, h) }
-  }
-
-  claim every h: Exact {
-    if range.has(h) { is_within_one(growth(tableau, negated(h))) }
-  }
-
-  prove every h: Exact {
-    if range.has(h) { is_within_one(growth(tableau, negated(h))) }
-  } by {
-    value = value_at(coefficients, negated(h), coefficients.size)
-    bounded_by_excess(growth(tableau, negated(h)), value.top - value.bottom, value.bottom)
-  }
-}

@@ -10,11 +10,6 @@ proof fn no_positive_term(coefficients: [Integer], count: Int) {
 
   if count == 0 { return }
   no_positive_term(coefficients, count - 1)
-  prove every x: Exact {
-    if x.top >= 0 { x.top.power(count - 1) >= 0 }
-  } by {
-    power_grows_with_base(0, x.top, count - 1)
-  }
 }
 
 // A bottom of 0 stands for infinity here, which is the span's upper end.

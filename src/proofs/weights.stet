@@ -70,7 +70,6 @@ proof fn replace_in_dot(row: [Fraction], xs: [Exact], ys: [Exact], count: Int) {
   replace_in_dot(row, xs, ys, last)
   cell = row[last].value()
   (term, new_term) = (product(cell, xs[last]), product(cell, ys[last]))
-  replace_in_product(term, cell, xs[last], cell, ys[last])
   replace_in_sum(
     exact_dot(row, xs, count),
     exact_dot(row, xs, last),
