@@ -22,6 +22,12 @@ pub fn filled_tableau(stages: Size, cell: fn(Size, Size) -> Text) -> Tableau {
   written(lines)
 }
 
+// Returns the second-order method that takes `stages` small Euler steps and averages them. Its
+// region is very nearly the disk from -2(stages - 1) to 0.
+pub fn averaged_euler(stages: Size) -> Tableau {
+  filled_tableau(stages, (row, _) => "1/{if row == stages { stages } else { stages - 1 }}")
+}
+
 // A range's ends are rounded inward to four digits, which is all that may leave out a stable step.
 pub fn is_lost_to_rounding(found: Stability, step: F64) -> Bool {
   found.ranges.any(

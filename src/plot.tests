@@ -1,5 +1,5 @@
 import sim { Sim }
-import ./helpers { filled_tableau, is_lost_to_rounding }
+import ./helpers { averaged_euler, filled_tableau, is_lost_to_rounding }
 import ./methods { Method, written }
 import ./tableau { Tableau }
 
@@ -47,6 +47,11 @@ test "the classic method's region, zoomed in" {
     "              ▀▀████████████▄",
     "-4           -2            0            2",
   ]
+}
+
+test "a method with forty stages has the whole of its disk shaded" {
+  lines = region(averaged_euler(40), (30, 10))
+  expect lines[..4].map(line => line.count("█")) == [0, 9, 13, 15]
 }
 
 // Takes one step of y' = λy from y = 1, stage by stage, where hλ = x + iy. Returns the size of the
