@@ -28,6 +28,21 @@ pub fn averaged_euler(stages: Size) -> Tableau {
   filled_tableau(stages, (row, _) => "1/{if row == stages { stages } else { stages - 1 }}")
 }
 
+// Returns the method whose R(-h) is Chebyshev's polynomial, stretched so that it's stable up to
+// 2 stages². Each stage feeds only the next.
+pub fn chebyshev(stages: Size) -> Tableau {
+  square = stages * stages
+  filled_tableau(stages, (row, column) => {
+    power = stages - row
+    if column + 1 < row { return "0" }
+    if power == 0 {
+      "1"
+    } else {
+      "{square - power * power}/{square * (2 * power + 1) * (power + 1)}"
+    }
+  })
+}
+
 // A range's ends are rounded inward to four digits, which is all that may leave out a stable step.
 pub fn is_lost_to_rounding(found: Stability, step: F64) -> Bool {
   found.ranges.any(

@@ -1,6 +1,9 @@
+import big { Integer }
 import sim { Sim }
-import ./helpers { averaged_euler, filled_tableau, is_lost_to_rounding }
+import ./helpers { averaged_euler, chebyshev, filled_tableau, is_lost_to_rounding }
+import ./integers { common_multiple, divide }
 import ./methods { Method, written }
+import ./polynomial { as_fraction }
 import ./tableau { Tableau }
 
 fn region(tableau: Tableau, size: (Int, Int), zoom: Int = 0) -> List<Text> {
@@ -141,6 +144,57 @@ test "the shading, the axes and the labels all agree with running the method" (z
         expect char is '┼' | '─'
       }
     }
+  }
+}
+
+// Takes the same step in exact fractions, where hλ = (across + up i) × spacing.
+fn stays_bounded(tableau: Tableau, spacing: F64, across: Int, up: Int) -> Bool {
+  (top, bottom) = as_fraction(spacing)
+  unit = common_multiple(
+    tableau.rows.flat_map(row => row.map(cell => Integer.from_int(cell.denominator)))
+  )
+
+  // Both parts of every stage are whole numbers, when 1 is written as this.
+  step_unit = unit.mul(bottom)
+  one = step_unit.pow(tableau.stages())
+  var stages = List<(Integer, Integer)>()
+  for row in tableau.rows {
+    var real = Integer.from_int(0), imaginary = Integer.from_int(0)
+    for stage, cell in row {
+      weight = divide(unit, Integer.from_int(cell.denominator)).mul_int(cell.numerator).mul(top)
+      real = real.add(stages[stage].0.mul(weight))
+      imaginary = imaginary.add(stages[stage].1.mul(weight))
+    }
+
+    stages.push(
+      (
+        one.add(divide(real.mul_int(across).sub(imaginary.mul_int(up)), step_unit)),
+        divide(real.mul_int(up).add(imaginary.mul_int(across)), step_unit),
+      )
+    )
+  }
+
+  (real, imaginary) = stages[tableau.stages()]
+  real.pow(2).add(imaginary.pow(2)).compare(one.pow(2)) <= 0
+}
+
+// Floats lose R in rounding if there are many stages, or if z is very near 0.
+test "with many stages and at any zoom, just the stable points are shaded" (zoom: i8) {
+  set_time_limit(120s)
+  tableau = match Sim.below(3) {
+    0 => averaged_euler(2 + Sim.below(47))
+    1 => chebyshev(2 + Sim.below(23))
+    else => any_tableau()
+  }
+
+  (columns, rows) = (12, 6)
+  lines = region(tableau, (columns, rows), zoom)
+  Scale { axis_row, axis_column, pixel } = scale_of(stability.of(tableau), columns, rows, zoom)
+  row = sim.one_of([axis_row - 1, axis_row + 1, axis_row + 2])
+  for column, char in lines[row].pad_end(columns).char_list() {
+    (across, up) = (2 * (column - axis_column), 4 * (axis_row - row))
+    expect (char is '█' | '▀') == stays_bounded(tableau, pixel / 2.0, across, up + 1)
+    expect (char is '█' | '▄') == stays_bounded(tableau, pixel / 2.0, across, up - 1)
   }
 }
 

@@ -1,5 +1,5 @@
 import sim { Sim }
-import ./helpers { filled_tableau, is_lost_to_rounding }
+import ./helpers { chebyshev, filled_tableau, is_lost_to_rounding }
 import ./methods { Method, written }
 
 fn polynomial_of(tableau: Tableau) -> Text {
@@ -59,18 +59,7 @@ test "a range stays whole where R misses -1 by less than an F64 can tell" {
 
 test "a Chebyshev method's range is whole, though it touches 1 and -1 at irrational step sizes" {
   stages = each(4, 7, 12)
-  square = stages * stages
-  tableau = filled_tableau(stages, (row, column) => {
-    power = stages - row
-    if column + 1 < row { return "0" }
-    if power == 0 {
-      "1"
-    } else {
-      "{square - power * power}/{square * (2 * power + 1) * (power + 1)}"
-    }
-  })
-
-  expect of(tableau).ranges == [StepRange { from: 0.0, to: F64(2 * square) }]
+  expect of(chebyshev(stages)).ranges == [StepRange { from: 0.0, to: F64(2 * stages * stages) }]
 }
 
 test "a method can be stable at no step size, at large ones only, or at all of them" {
