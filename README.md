@@ -68,9 +68,9 @@ that it can't panic.
 ## What's only tested
 - That every stable step size is listed, but for the rounding of a range's ends. The ranges are
   compared with running the method exactly, up to twelve stages, and with Chebyshev methods.
-- The plots, which are in floating point. Their shading, axes and labels are compared with running
-  the method, up to eight stages and eight steps of zoom each way.
-- The measured errors, which are in floating point too.
+- The plots. Their shading is compared with running the method exactly, up to 48 stages and at any
+  zoom. Their axes and labels are checked up to eight stages and eight steps of zoom each way.
+- The measured errors, which are in floating point.
 - The conditions' formulas, and when an order is called undecided.
 - That the cells listed for a condition are just those that can change its sum, up to seven stages.
 - That a number in the table is drawn whole or not at all, that each failed condition can be read in

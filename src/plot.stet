@@ -1,6 +1,7 @@
 // Character plots of where a method is stable.
 import printf
 import extra/tui { Frame, Style }
+import ./lattice { Lattice }
 import ./stability { Stability }
 
 const muted = Style { dim: true }
@@ -10,6 +11,9 @@ const stable_style = Style { color: :green, bold: true }
 // Each step of zoom magnifies by this much.
 const zoom_factor = 1.5
 
+// The plots are fitted to no larger step size, so that zooming out can't overflow an F64.
+const max_reach = 1e200
+
 // The fewest columns from one labeled tick to the next.
 const tick_spacing = 7.0
 
@@ -18,7 +22,7 @@ data Scale { axis_row: Int, axis_column: Int, pixel: F64 }
 
 fn scale_of(stability: Stability, columns: Size, rows: Size, zoom: Int) -> Scale {
   reach = reach_of(stability)
-  height = height_of(float_coefficients(stability), reach)
+  height = height_of(stability, reach)
   axis_row = (rows - 2) / 2
   fitted = max(1.5 * reach / F64(columns), height / F64(2 * axis_row + 1))
   axis_column = columns / 2 + nearest(0.45 * reach / fitted)
@@ -29,15 +33,16 @@ fn scale_of(stability: Stability, columns: Size, rows: Size, zoom: Int) -> Scale
 // wide, so each holds two square pixels. The last line labels the real axis.
 pub fn draw_region(edit frame: Frame, stability: Stability, zoom: Int) {
   if frame.rows < 2 or frame.columns == 0 { return }
-  factors = float_coefficients(stability)
   Scale { axis_row, axis_column, pixel } = scale_of(stability, frame.columns, frame.rows, zoom)
+
+  // The real axis runs between two pixels, so their middles are counted in half pixels.
+  lattice = Lattice.new(stability, pixel / 2.0)
   for row in 0..=2 * axis_row {
-    y = F64(2 * (axis_row - row)) * pixel
     for column in 0..frame.columns {
-      x = F64(column - axis_column) * pixel
-      (top, bottom) =
-        (is_inside(factors, x, y + pixel / 2.0), is_inside(factors, x, y - pixel / 2.0))
+      (across, up) = (2 * (column - axis_column), 4 * (axis_row - row))
+      (top, bottom) = (lattice.is_stable_at(across, up + 1), lattice.is_stable_at(across, up - 1))
       if row == axis_row {
+        x = F64(column - axis_column) * pixel
         is_stable = x < 0.0 and stability.allows(-x)
         line: Str = if column == axis_column { "┼" } else if is_stable { "━" } else { "─" }
         frame.put(column, row, line, if is_stable { stable_style } else { muted })
@@ -76,40 +81,22 @@ table half_blocks(top: Bool, bottom: Bool) -> Str {
   false | false => " "
 }
 
-// A coefficient that's too large for an F64 is infinite, so that no pixel is drawn from it.
-fn float_coefficients(stability: Stability) -> List<F64> {
-  stability.coefficients.map(
-    exact => exact.numerator.divide_to_float(exact.denominator) else F64.infinity()
-  )
-}
-
-// Returns false where rounding leaves the answer in doubt.
-fn is_inside(factors: [F64], x: F64, y: F64) -> Bool {
-  distance = x.hypot(y)
-  var real = 0.0, imaginary = 0.0, largest = 0.0
-  for factor in reverse factors {
-    (real, imaginary) = (real * x - imaginary * y + factor, real * y + imaginary * x)
-    largest = largest * distance + factor.abs()
-  }
-
-  rounding = 4.0 * F64(factors.size - 1) * F64.epsilon() * largest
-  real.hypot(imaginary) + rounding <= 1.0
-}
-
 // Returns the largest stable step size that the plots are scaled to show. A range that's far beyond
 // the first is left out, since showing it would shrink the first to nothing.
 fn reach_of(stability: Stability) -> F64 {
   ends = stability.ranges.filter_map(range => range.to)
   first = ends.first() else return 2.0  // If no range ends, any scale will do.
-  ends.last_where(end => end <= 5.0 * first) else panic("the first is near enough")
+  last = ends.last_where(end => end <= 5.0 * first) else panic("the first is near enough")
+  min(last, max_reach)
 }
 
 // Estimates how far the region rises above the real axis, with a margin.
-fn height_of(factors: [F64], reach: F64) -> F64 {
+fn height_of(stability: Stability, reach: F64) -> F64 {
   step = reach / 32.0
+  lattice = Lattice.new(stability, step)
   for level in reverse 1..=48 {
     for across in -32..=8 {
-      if is_inside(factors, F64(across) * step, F64(level) * step) { return F64(level + 2) * step }
+      if lattice.is_stable_at(across, level) { return F64(level + 2) * step }
     }
   }
 

@@ -20,16 +20,16 @@ fn step_sizes(tableau: Tableau, zoom: Int = 0) -> List<Text> {
 
 test "Euler's region is the disk around -1" {
   expect region(Method.euler.tableau(), (30, 10)) == [
-    "           ▄▄▄▄▄▄▄▄    │ 0.94i",
-    "         ▄██████████▄  │",
-    "       ▄██████████████▄│",
-    "       ████████████████│",
-    "───────━━━━━━━━━━━━━━━━┼──────",
-    "       ████████████████│",
-    "       ▀██████████████▀│",
-    "         ▀██████████▀  │",
-    "           ▀▀▀▀▀▀▀▀    │",
-    "     -2       -1       0",
+    "            ▄▄▄▄▄     │     1i",
+    "         ▄█████████▄  │",
+    "       ▄█████████████▄│",
+    "       ███████████████│",
+    "──────━━━━━━━━━━━━━━━━┼───────",
+    "       ███████████████│",
+    "       ▀█████████████▀│",
+    "         ▀█████████▀  │",
+    "            ▀▀▀▀▀     │",
+    "     -2      -1       0",
   ]
 }
 
@@ -213,18 +213,6 @@ test "the label of the imaginary axis is left out if it would be cut" {
   expect region(Method.euler.tableau(), (16, 10), zoom: -20)[0].trim() == "│"
 }
 
-test "the classic method holds the imaginary axis up to the square root of 8" {
-  factors = float_coefficients(stability.of(Method.classic.tableau()))
-  expect is_inside(factors, 0.0, 2.82) and not is_inside(factors, 0.0, 2.83)
-  expect is_inside(factors, -2.78, 0.0) and not is_inside(factors, -2.79, 0.0)
-}
-
-test "a pixel is left blank if rounding could have put it inside" {
-  expect not is_inside([1.0, -1e-18], -1.0, 0.0)
-  expect not is_inside([1.0, F64.infinity()], -1.0, 1.0)
-  expect is_inside([1.0], 5.0, 5.0)
-}
-
 test "the line of step sizes shows a gap, and zooms" {
   expect step_sizes(written(["1/9", "0 1"]))
     == ["███████······██████·········", "0         5         10"]
@@ -237,4 +225,13 @@ test "extreme tables can be drawn at any size and zoom" (columns: u8, rows: u8, 
   tableau = written([cell, "{cell} {cell}"])
   _ = region(tableau, (columns / 4, rows / 8), zoom)
   _ = step_sizes(tableau, zoom)
+}
+
+test "a method that's stable up to the largest F64 can be drawn at any zoom" {
+  var found = stability.of(Method.euler.tableau())
+  found.coefficients[1].denominator = Integer.from_int(10).pow(320)
+  found.ranges[0].to = F64.max_value()
+  var frame = Frame.new((20, 6))
+  draw_region(edit frame, found, each(-100, 0, 100))
+  expect frame.text().contains("━")
 }
