@@ -220,6 +220,13 @@ test "the line of step sizes shows a gap, and zooms" {
     == ["███···███···················", "0       10       20"]
 }
 
+test "a gap that's narrower than a column still breaks the line" {
+  // It's unstable from 3.89 to 4.11.
+  tableau = written(["0.1249", "0 1"])
+  expect not step_sizes(tableau)[0].contains("█".repeat(15))
+  expect not region(tableau, (29, 10))[4].contains("━".repeat(15))
+}
+
 test "extreme tables can be drawn at any size and zoom" (columns: u8, rows: u8, zoom: i8) {
   cell = sim.one_of(["0", "-1", "9223372036854775807", "1/9223372036854775807"])
   tableau = written([cell, "{cell} {cell}"])
