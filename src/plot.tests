@@ -209,6 +209,41 @@ test "the line of step sizes and its labels agree with running the method" (zoom
   }
 }
 
+// Returns step sizes to look up: one in each range, one in each gap, and some others.
+fn telling_steps(found: Stability, pixel: F64) -> List<F64> {
+  ends = found.ranges.flat_map(range => [range.from, range.to else range.from])
+  var steps = List.filled_by(8, _ => F64(1 + Sim.below(3000)) / 100.0 * pixel)
+  for at in 1..ends.size { steps.push((ends[at - 1] + ends[at]) / 2.0) }
+  steps
+}
+
+// `marks` has a character for each column from h = 0 on.
+fn expect_true_marks(tableau: Tableau, marks: [Char], pixel: F64) {
+  found = stability.of(tableau)
+  for step in telling_steps(found, pixel) {
+    mark = marks.get(nearest(step / pixel)) else continue
+    is_stable = stays_bounded(tableau, step, -1, 0)
+    if mark is '█' | '━' { expect is_stable }
+    if mark is '·' | '─' and is_stable and step > 0.0 {
+      expect not found.allows(step) and is_lost_to_rounding(found, step)
+    }
+  }
+}
+
+test "whichever step size is looked up, the nearest column doesn't mislead" (zoom: Zoom) {
+  // Just below 1/8, this opens a narrow gap. Far below, its second range is narrow.
+  gapped = written(["{1250 - Sim.below(1250)}/10000", "0 1"])
+  tableau = if Sim.below(2) == 0 { gapped } else { any_tableau() }
+  found = stability.of(tableau)
+  pixel = 1.5 * reach_of(found) / 28.0 / 1.5.powi(zoom)
+  expect_true_marks(tableau, step_sizes(tableau, zoom)[0].char_list(), pixel)
+
+  columns = 8 + Sim.below(40)
+  scale = scale_of(found, columns, 10, zoom)
+  axis = region(tableau, (columns, 10), zoom)[scale.axis_row].char_list()
+  expect_true_marks(tableau, axis[..=scale.axis_column].reversed(), scale.pixel)
+}
+
 test "the label of the imaginary axis is left out if it would be cut" {
   expect region(Method.euler.tableau(), (16, 10), zoom: -20)[0].trim() == "│"
 }
