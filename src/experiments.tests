@@ -1,5 +1,5 @@
 import ./conditions
-import ./helpers { drawn_tableau, is_lost_to_rounding }
+import ./helpers { drawn_tableau, is_listed, is_lost_to_rounding }
 import ./methods { Method, written }
 import ./stability
 
@@ -44,7 +44,7 @@ test "y' = -y stays bounded at just the step sizes that are called stable" (
   for sixteenths in 1..400 {
     h = F64(sixteenths) / 16.0
     growth = step(tableau, :decay, 0.0, [1.0], h)[0].abs()
-    if found.allows(h) {
+    if is_listed(found, h) {
       expect growth <= 1.0 + 1e-9
     } else if growth < 1.0 - 1e-9 {
       expect is_lost_to_rounding(found, h)

@@ -43,6 +43,10 @@ pub fn chebyshev(stages: Size) -> Tableau {
   })
 }
 
+pub fn is_listed(found: Stability, step: F64) -> Bool {
+  found.ranges.any(range => range.from <= step <= (range.to else F64.infinity()))
+}
+
 // A range's ends are rounded inward to four digits, which is all that may leave out a stable step.
 pub fn is_lost_to_rounding(found: Stability, step: F64) -> Bool {
   found.ranges.any(

@@ -2,7 +2,7 @@
 import printf
 import extra/tui { Frame, Style }
 import ./lattice { Lattice }
-import ./stability { Stability }
+import ./stability { Coverage, Stability }
 
 const muted = Style { dim: true }
 const region_style = Style { color: :blue }
@@ -42,10 +42,8 @@ pub fn draw_region(edit frame: Frame, stability: Stability, zoom: Int) {
       (across, up) = (2 * (column - axis_column), 4 * (axis_row - row))
       (top, bottom) = (lattice.is_stable_at(across, up + 1), lattice.is_stable_at(across, up - 1))
       if row == axis_row {
-        x = F64(column - axis_column) * pixel
-        is_stable = x < 0.0 and stability.allows(-x)
-        line: Str = if column == axis_column { "┼" } else if is_stable { "━" } else { "─" }
-        frame.put(column, row, line, if is_stable { stable_style } else { muted })
+        coverage = coverage_at(stability, axis_column - column, pixel)
+        frame.put(column, row, axis_mark(coverage), style_of(coverage))
       } else if top or bottom {
         frame.put(column, row, half_blocks(top, bottom), region_style)
       } else if column == axis_column {
@@ -54,6 +52,7 @@ pub fn draw_region(edit frame: Frame, stability: Stability, zoom: Int) {
     }
   }
 
+  frame.put(axis_column, axis_row, "┼", muted)
   put_ticks(edit frame, 2 * axis_row + 1, axis_column, pixel)
   if axis_row > 0 { put_imaginary_tick(edit frame, axis_row, axis_column, pixel) }
 }
@@ -64,14 +63,34 @@ pub fn draw_step_sizes(edit frame: Frame, stability: Stability, zoom: Int) {
   if frame.columns == 0 { return }
   pixel = 1.5 * reach_of(stability) / F64(frame.columns) / zoom_factor.powi(zoom)
   for column in 0..frame.columns {
-    if stability.allows(F64(column) * pixel) {
-      frame.put(column, 0, "█", stable_style)
-    } else {
-      frame.put(column, 0, "·", muted)
-    }
+    coverage = coverage_at(stability, column, pixel)
+    frame.put(column, 0, step_mark(coverage), style_of(coverage))
   }
 
   put_ticks(edit frame, 1, 0, pixel)
+}
+
+// A column, counted from h = 0, stands for all the step sizes that are nearest to it. So a gap or a
+// range that's narrower than a column still shows.
+fn coverage_at(stability: Stability, column: Int, pixel: F64) -> Coverage {
+  if column < 0 { return :unstable }  // No step size is negative.
+  stability.coverage(max(F64(column) - 0.5, 0.0) * pixel, (F64(column) + 0.5) * pixel)
+}
+
+table axis_mark(coverage: Coverage) -> Str {
+  :stable   => "━"
+  :mixed    => "╍"
+  :unstable => "─"
+}
+
+table step_mark(coverage: Coverage) -> Str {
+  :stable   => "█"
+  :mixed    => "▒"
+  :unstable => "·"
+}
+
+fn style_of(coverage: Coverage) -> Style {
+  if coverage is :unstable { muted } else { stable_style }
 }
 
 table half_blocks(top: Bool, bottom: Bool) -> Str {

@@ -1,6 +1,6 @@
 import big { Integer }
 import sim { Sim }
-import ./helpers { averaged_euler, chebyshev, filled_tableau, is_lost_to_rounding }
+import ./helpers { averaged_euler, chebyshev, filled_tableau, is_listed, is_lost_to_rounding }
 import ./integers { common_multiple, divide }
 import ./methods { Method, written }
 import ./polynomial { as_fraction }
@@ -24,7 +24,7 @@ test "Euler's region is the disk around -1" {
     "         ▄█████████▄  │",
     "       ▄█████████████▄│",
     "       ███████████████│",
-    "──────━━━━━━━━━━━━━━━━┼───────",
+    "──────╍━━━━━━━━━━━━━━━┼───────",
     "       ███████████████│",
     "       ▀█████████████▀│",
     "         ▀█████████▀  │",
@@ -41,7 +41,7 @@ test "the classic method's region, zoomed in" {
     "          ██████████████████",
     "          ██████████████████",
     "          ██████████████████",
-    "──────────━━━━━━━━━━━━━━━━━┼────────────────",
+    "─────────╍━━━━━━━━━━━━━━━━━┼────────────────",
     "          ██████████████████",
     "          ██████████████████",
     "          ██████████████████",
@@ -83,13 +83,16 @@ fn expect_shading(tableau: Tableau, x: F64, y: F64, is_shaded: Bool) {
   expect if is_shaded { size <= 1.0 + rounding } else { size >= 1.0 - rounding }
 }
 
-fn expect_step_size(tableau: Tableau, step: F64, is_marked: Bool) {
+fn expect_step_size(tableau: Tableau, step: F64, pixel: F64, mark: Char) {
   (size, rounding) = growth(tableau, -step, 0.0)
-  if is_marked {
+  if mark is '█' | '━' {
     expect size <= 1.0 + rounding
+  } else if mark is '▒' | '╍' {
+    ends = stability.of(tableau).ranges.flat_map(range => [range.from, range.to else range.from])
+    expect ends.any(end => (end - step).abs() <= 0.500001 * pixel)
   } else if size < 1.0 - rounding {
     found = stability.of(tableau)
-    expect not found.allows(step) and is_lost_to_rounding(found, step)
+    expect not is_listed(found, step) and is_lost_to_rounding(found, step)
   }
 }
 
@@ -139,7 +142,7 @@ test "the shading, the axes and the labels all agree with running the method" (z
         expect_shading(tableau, x, y - pixel / 2.0, char is '█' | '▄')
         expect char is '█' | '▀' | '▄' or char == if column == axis_column { '│' } else { ' ' }
       } else if x < 0.0 {
-        expect_step_size(tableau, -x, char == '━')
+        expect_step_size(tableau, -x, pixel, char)
       } else {
         expect char is '┼' | '─'
       }
@@ -205,7 +208,7 @@ test "the line of step sizes and its labels agree with running the method" (zoom
   expect ticks(labels).size >= 2
   for (value, column) in ticks(labels) { expect (value / pixel - F64(column)).abs() <= 0.500001 }
   for column, char in line.char_list() {
-    if column > 0 { expect_step_size(tableau, F64(column) * pixel, char == '█') }
+    if column > 0 { expect_step_size(tableau, F64(column) * pixel, pixel, char) }
   }
 }
 
@@ -225,7 +228,7 @@ fn expect_true_marks(tableau: Tableau, marks: [Char], pixel: F64) {
     is_stable = stays_bounded(tableau, step, -1, 0)
     if mark is '█' | '━' { expect is_stable }
     if mark is '·' | '─' and is_stable and step > 0.0 {
-      expect not found.allows(step) and is_lost_to_rounding(found, step)
+      expect not is_listed(found, step) and is_lost_to_rounding(found, step)
     }
   }
 }
@@ -250,9 +253,9 @@ test "the label of the imaginary axis is left out if it would be cut" {
 
 test "the line of step sizes shows a gap, and zooms" {
   expect step_sizes(written(["1/9", "0 1"]))
-    == ["███████······██████·········", "0         5         10"]
+    == ["██████▒·····▒██████▒········", "0         5         10"]
   expect step_sizes(written(["1/9", "0 1"]), zoom: -2)
-    == ["███···███···················", "0       10       20"]
+    == ["███▒··▒█▒···················", "0       10       20"]
 }
 
 test "a gap that's narrower than a column still breaks the line" {

@@ -77,9 +77,15 @@ pub fn of(tableau: Tableau) -> Stability {
   Stability { ranges: stable_ranges(coefficients), coefficients }
 }
 
-pub fn Stability.allows(self, step: F64) -> Bool {
-  @ranges.any(range => range.from <= step <= (range.to else F64.infinity()))
+// How much of a span of step sizes is in the listed ranges.
+pub type Coverage = stable | mixed | unstable
+
+pub fn Stability.coverage(self, low: F64, high: F64) -> Coverage {
+  if @ranges.any(range => range.from <= low and high <= range.end()) { return :stable }
+  if @ranges.any(range => range.from <= high and low <= range.end()) { :mixed } else { :unstable }
 }
+
+fn StepRange.end(self) -> F64 { @to else F64.infinity() }
 
 pub Coefficient is Shown {
   fn text(self) -> Text {

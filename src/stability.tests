@@ -1,5 +1,5 @@
 import sim { Sim }
-import ./helpers { chebyshev, filled_tableau, is_lost_to_rounding }
+import ./helpers { chebyshev, filled_tableau, is_listed, is_lost_to_rounding }
 import ./methods { Method, written }
 
 fn polynomial_of(tableau: Tableau) -> Text {
@@ -107,6 +107,6 @@ test "with many stages and 16-digit cells, just the stable step sizes are listed
   for thirty_seconds in 1..200 {
     h = F64(thirty_seconds) / 32.0
     is_stable = stays_bounded(tableau, unit, thirty_seconds, 32)
-    expect if is_stable { is_lost_to_rounding(found, h) } else { not found.allows(h) }
+    expect if is_stable { is_lost_to_rounding(found, h) } else { not is_listed(found, h) }
   }
 }

@@ -39,6 +39,7 @@ fn text_lines(stability: Stability, zoom: Int, width: Size) -> List<List<Run>> {
   var step_sizes = Frame.new((width, 3))
   plot.draw_step_sizes(edit step_sizes, stability, zoom)
   explanation = [
+    Run { text: "▒ and ╍ are stable only in part.\n", style: muted },
     Run { text: "Shaded: z = hλ with |R(z)| ≤ 1, where y' = λy stays bounded.\n", style: muted },
     Run { text: "R(z) = {polynomial_text(stability)}" },
   ]
