@@ -15,6 +15,11 @@ test "whole numbers, fractions and decimals are read exactly, in lowest terms" {
   expect "{parse(typed)}" == shown
 }
 
+test "a value that fits is read, though it's written with more digits than an i128 has" {
+  expect "{parse("0.5" + "0".repeat(59))}" == "1/2"
+  expect "{parse("0.0000000000009094947017729282379150390625")}" == "1/1099511627776"
+}
+
 test "text that isn't a fraction is refused" {
   typed =
     each("", "-", ".", "--1", "-+1", "1/", "/2", "1/-2", "1/2/3", "1.5/2", "1.2.3", "1e3", "½")
