@@ -1,3 +1,5 @@
+import big { Integer }
+
 test "whole numbers, fractions and decimals are read exactly, in lowest terms" {
   (typed, shown) = each(
     ("7", "7"),
@@ -43,6 +45,26 @@ test "a fraction reads back from its text, in lowest terms" (top: Numerator, bot
   value = reduced(top, bottom)
   expect value.numerator.gcd(value.denominator) == 1
   expect parse("{value}") == value
+}
+
+test "a fraction reads the same with any factor above and below" (
+  top: Numerator,
+  bottom: Denominator,
+  base: Denominator,
+  power: u8,
+) {
+  factor = Integer.from_int(base).pow(power)
+  expect parse("{factor.mul_int(top)}/{factor.mul_int(bottom)}") == reduced(top, bottom)
+}
+
+type Places = Int where 0 <= it <= 62
+
+// A whole number over 2^places has just that many decimal places.
+test "a decimal reads the same with any zeros after it" (top: u32, places: Places, zeros: u8) {
+  digits = "{Integer.from_int(5).pow(places).mul_int(top)}".pad_start(places, '0')
+  point = digits.size - places
+  expect parse("{digits[..point]}.{digits[point..]}{"0".repeat(zeros)}")
+    == reduced(top, 2.pow(places))
 }
 
 test "no text makes the parser panic" (text: Text) {
