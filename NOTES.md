@@ -18,7 +18,7 @@
 
 ## Other rules
 - A decimal is taken exactly, so 0.333 isn't 1/3. A value that doesn't fit is refused as an overflow,
-  and so may one that's typed with more than 38 digits.
+  and so is one that has a number of more than 5,000 digits in it.
 - An overflow withholds an order even if the method has it. The order is called undecided unless
   another of its conditions plainly fails.
 - A condition's cells include those that are 0 now, and a node stands for the cells of its row. A

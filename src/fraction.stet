@@ -2,7 +2,9 @@
 // never rounded or wrapped.
 part proofs/fraction
 
+import big { Integer }
 import ./exact { Exact, product, replace_in_product, replace_in_sum, same, same_is_transitive, sum }
+import ./integers
 
 // The lowest Int is left out, so that the range is the same on both sides of zero.
 type Numerator = Int where it > Int.min_value()
@@ -106,22 +108,28 @@ pub fn parse(text: Str) -> Fraction {
     parse_decimal(unsigned)
   }
 
-  if bottom == 0 { fail ParseError.zero_denominator }
-  reduced(if signed.starts_with("-") { -top } else { top }, bottom) catch _ {
+  if bottom.is_zero() { fail ParseError.zero_denominator }
+
+  // What's written may be far longer than its value needs.
+  divisor = integers.gcd(top, bottom)
+  short_top = integers.divide(top, divisor).to_i128() else fail ParseError.overflow
+  short_bottom = integers.divide(bottom, divisor).to_i128() else fail ParseError.overflow
+  reduced(if signed.starts_with("-") { -short_top } else { short_top }, short_bottom) catch _ {
     fail ParseError.overflow
   }
 }
 
 // Returns the decimal's digits and the power of ten that divides them.
-fn parse_decimal(text: Str) -> (i128, i128) {
+fn parse_decimal(text: Str) -> (Integer, Integer) {
   (whole, after_point) = text.cut('.')
   places = after_point else ""
-  (parse_digits("{whole}{places}"), parse_digits("1" + "0".repeat(places.size)))
+  (parse_digits("{whole}{places}"), Integer.from_int(10).pow(places.size))
 }
 
-fn parse_digits(text: Str) -> i128 {
+// The library stops at 5,000 digits, so that a stray paste can't hold up the editor.
+fn parse_digits(text: Str) -> Integer {
   if text.is_empty() or not text.bytes.all(byte => byte.is_digit()) { fail ParseError.malformed }
-  i128.parse(text) catch _ { fail ParseError.overflow }
+  Integer.parse_decimal(text) else fail ParseError.overflow
 }
 
 pub Fraction is Shown {

@@ -1,5 +1,3 @@
-import big { Integer }
-
 test "whole numbers, fractions and decimals are read exactly, in lowest terms" {
   (typed, shown) = each(
     ("7", "7"),
@@ -37,6 +35,7 @@ test "a number that doesn't fit is an overflow" {
     "1/9223372036854775808",
     "0.33333333333333333333",
     "9".repeat(50),
+    "9".repeat(5001),
   )
   expect parse(typed) fails ParseError.overflow
 }
