@@ -12,6 +12,8 @@ import ./stability { Stability }
 pub type Lattice { coefficients: List<Integer> }
 
 pub fn Lattice.new(stability: Stability, spacing: F64) -> Lattice {
+  require stability.coefficients.all(coefficient => coefficient.denominator.sign() > 0)
+
   (top, bottom) = as_fraction(spacing)
   degree = stability.coefficients.size - 1
   scale = common_multiple(stability.coefficients.map(coefficient => coefficient.denominator))
