@@ -59,6 +59,10 @@ pub fn App.has_unsaved_changes(self) -> Bool { @analysis.tableau != @document.ba
 pub fn App.save(edit self, overwrites: Bool = false) -> Bool {
   claim if result { not @has_unsaved_changes() }
 
+  // Whether or not it overwrites, work counts as saved only once this table has been written.
+  claim if result { Document.save returned _ } else { @document.baseline == old @document.baseline }
+  claim before Document.save(_, written) { written.tableau == old @analysis.tableau }
+
   @mode = :browsing
   {
     if overwrites { @document.overwrite(@analysis) } else { @document.save(@analysis) }

@@ -41,6 +41,9 @@ pub fn Document.save(edit self, analysis: Analysis) {
 
 // Saves, even over what something else has written.
 pub fn Document.overwrite(edit self, analysis: Analysis) {
+  claim if succeeds { @baseline == analysis.tableau } else { @baseline == old @baseline }
+  claim if succeeds { Document.save returned _ }
+
   var current = Document { ..self, snapshot: file_changes.snapshot(@path) }
   current.save(analysis)
   self = current

@@ -23,6 +23,9 @@ Options is cli.Cli { file as "FILE" }
 // The one way to write a file replaces all of it at once, so a failed save can't leave a part.
 claim never uses files except [file_changes.snapshot, file_changes.Snapshot.replace_if_unchanged]
 
+// And only a save does that.
+claim never uses files except [file_changes.snapshot, document.Document.save]
+
 // How long the program has to finish after a signal such as SIGTERM.
 const time_to_stop = 5s
 

@@ -386,6 +386,16 @@ test "two editors of one file don't overwrite each other unasked" {
   expect second.shows("Saved the method") and saved_tableau() == Method.heun.tableau()
 }
 
+test "an overwrite that fails says so, and leaves the work unsaved" {
+  var first = after(:midpoint, ""), second = after(:heun, "1/3\r")
+  first.press("s")
+  second.press("s")
+  Fs.free_bytes = 0
+  second.press("y")
+  expect second.shows("Not saved") and second.shows("unsaved")
+  expect saved_tableau() == Method.midpoint.tableau()
+}
+
 table Keys    | typed: Str {
   go_up       | up
   go_down     | down
