@@ -6,6 +6,16 @@
 - **Does "triangular" include the diagonal?** Here it doesn't, so every method is explicit.
 - **When does arithmetic overflow?** Here, when a sum or a product along the way, in lowest terms,
   has a numerator or a denominator beyond 2^63 - 1.
+- **Should a stable range be listed however narrow it is?** Here one is left out unless it holds a
+  decimal that an F64 prints as, which has about 16 digits. So with R(z) = 1 - z - 6z² - 9z³, which is
+  stable only at h = 1/3, the screen says "no step size h > 0". The alternative is to list such a
+  place as "near 0.3333", which takes exact root finding.
+- **Should there be a limit on the number of stages?** Here there's none, and each edit holds up the
+  screen until its stability is worked out. That's about 0.3 s for 35 stages of 16-digit decimals, 4 s
+  for 35 stages of unrelated 10-digit fractions, and 15 s for a 100-stage Chebyshev method. The
+  alternatives are a limit, or working it out in the background.
+- **Should unsaved work outlive a closed terminal, or a file that can't be written?** Here it doesn't.
+  The alternatives are a recovery file, and a key to save under another name.
 
 ## Rules that must always hold
 1. I'm awarded an order only when every condition up to that order holds in exact fractions.
@@ -25,10 +35,12 @@
   table with too few stages for a tree has no cells in that sum, and the screen says how many it needs.
 - There's no limit on the number of stages. A table that doesn't fit on the screen scrolls, and
   a number that its edge would cut is drawn as `…`.
+- A paste is taken only while a value is being typed or edited.
 - A line of cells that goes on ends in `↓`.
 - The stable step sizes are those of y' = -y, and include |R| = 1. For y' = -ky, divide them by k.
-  Every range is listed, with its ends rounded inward to four digits, or more if it's narrow. A gap
-  splits a range however narrow it is. So does a place where the exact check can't tell.
+  A range's ends are rounded inward to four digits, or more if it's narrow, and one that's too narrow
+  for about 16 digits may be left out. A gap splits a range however narrow it is. So does a place
+  where the exact check can't tell.
 - On the line of step sizes and on the negative real axis, a column stands for all the step sizes
   nearest to it. It's solid only if they're all stable, and `▒` or `╍` if just some are.
 - Off that axis, each half of a character is shaded if |R| ≤ 1 at its middle, in exact fractions.

@@ -54,7 +54,7 @@ that it can't panic.
   stage as in src/one_step.stet.
 - At every fraction h in a listed range, one step of y' = -y multiplies y by at most 1 in size. The
   range's ends are the decimals that are shown. The search for ranges isn't proved: an exact check,
-  which is, decides what's listed. That no stable step size is left out is only tested.
+  which is, decides what's listed. What the search may leave out is only tested.
 
 **Results and saving**
 - The verdict, the stability and the measured errors that are kept with a table are that table's.
@@ -66,10 +66,12 @@ that it can't panic.
   nothing over, and panics if it does.
 
 ## What's only tested
-- That every stable step size is listed, but for the rounding of a range's ends. The ranges are
-  compared with running the method exactly, up to twelve stages, and with Chebyshev methods.
+- That every stable step size is listed, but for the rounding of a range's ends, and for a range or a
+  lone step size that about 16 digits can't pin down. The ranges are compared with running the method
+  exactly, up to twelve stages, and with Chebyshev methods.
 - The plots. Their shading is compared with running the method exactly, up to 48 stages and at any
-  zoom. Their axes and labels are checked up to eight stages and eight steps of zoom each way.
+  zoom. Their labels, and that no solid column holds an unstable step size, are checked up to
+  eight stages and eight steps of zoom each way.
 - The measured errors, which are in floating point.
 - The conditions' formulas, and when an order is called undecided.
 - That the cells listed for a condition are just those that can change its sum, up to seven stages.
