@@ -1,21 +1,7 @@
 # Notes
 
 ## Open questions about the spec
-- **Can the nodes c be edited?** Here they can't. Each is the sum of its row of a. The rooted-tree
-  conditions assume that, so a table with other nodes could pass them all and not have that order.
-- **Does "triangular" include the diagonal?** Here it doesn't, so every method is explicit.
-- **When does arithmetic overflow?** Here, when a sum or a product along the way, in lowest terms,
-  has a numerator or a denominator beyond 2^63 - 1.
-- **Should a stable range be listed however narrow it is?** Here one is left out unless it holds a
-  decimal that an F64 prints as, which has about 16 digits. So with R(z) = 1 - z - 6z² - 9z³, which is
-  stable only at h = 1/3, the screen says "no step size h > 0". The alternative is to list such a
-  place as "near 0.3333", which takes exact root finding.
-- **Should there be a limit on the number of stages?** Here there's none, and each edit holds up the
-  screen until its stability is worked out. That's about 0.3 s for 35 stages of 16-digit decimals, 4 s
-  for 35 stages of unrelated 10-digit fractions, and 15 s for a 100-stage Chebyshev method. The
-  alternatives are a limit, or working it out in the background.
-- **Should unsaved work outlive a closed terminal, or a file that can't be written?** Here it doesn't.
-  The alternatives are a recovery file, and a key to save under another name.
+None.
 
 ## Rules that must always hold
 1. I'm awarded an order only when every condition up to that order holds in exact fractions.
@@ -25,16 +11,24 @@
 5. A step size is shown as stable only if a decaying solution stays bounded at that step size.
 6. The results that I see and save belong to the table that's on the screen.
 7. A method that I saved comes back exactly, and a failed save never destroys it.
+8. Solving either changes nothing, or gives me a table that's awarded at least the order that I asked
+   for, with every unmarked cell and kept node exactly as it was.
+9. I'm told that it's impossible only if no values of the marked cells could give that order with
+   those nodes.
 
 ## Other rules
+- The nodes c can't be edited, and there's no diagonal, so every method is explicit.
+- Arithmetic overflows when a sum or a product along the way, in lowest terms, has a numerator or a
+  denominator beyond 2^63 - 1.
 - A decimal is taken exactly, so 0.333 isn't 1/3. A value that doesn't fit is refused as an overflow,
   and so is one that has a number of more than 5,000 digits in it.
 - An overflow withholds an order even if the method has it. The order is called undecided unless
   another of its conditions plainly fails.
 - A condition's cells include those that are 0 now, and a node stands for the cells of its row. A
   table with too few stages for a tree has no cells in that sum, and the screen says how many it needs.
-- There's no limit on the number of stages. A table that doesn't fit on the screen scrolls, and
-  a number that its edge would cut is drawn as `…`.
+- There's no limit on the number of stages, and each edit holds up the screen until its stability is
+  worked out. A table that doesn't fit on the screen scrolls, and a number that its edge would cut is
+  drawn as `…`.
 - A paste is taken only while a value is being typed or edited.
 - A line of cells that goes on ends in `↓`.
 - The stable step sizes are those of y' = -y, and include |R| = 1. For y' = -ky, divide them by k.
@@ -48,8 +42,36 @@
   observed order comes from the last two runs, is left out if either error is below 1e-13, and never
   affects the order that's awarded.
 - Nothing is saved until you ask. With unsaved changes, `q` and Ctrl-C ask first, but a second Ctrl-C
-  or a signal ends the program without saving.
+  or a signal ends the program without saving. There's no recovery file, and no saving under another
+  name.
 - A file that isn't a method, or has fields other than `a`, `b` and `results`, is refused at the
   start with exit code 1, and left alone.
 - If something else has changed the file since it was opened or saved, saving asks before it
   overwrites that.
+
+### Marking and solving
+- Marks aren't saved or undone, and aren't an unsaved change. A mark stays with its cell until that
+  cell is removed, even by an undo or a redo. Loading a well-known method clears them all.
+- Only marked cells may change. A row of a with two or more marks keeps its node. In a row with one
+  mark, the node moves with that cell.
+- The answer is the one that's reached this way:
+  1. A marked cell is open until the kept nodes and the conditions used so far leave it one possible
+     value. A node is open while it moves with an open cell. Everything else is fixed.
+  2. Use each condition up to that order that's linear: none of its products has two open factors,
+     ignoring products with a fixed factor of 0. A square counts as two, and products count even if
+     they cancel. Repeat as cells become fixed.
+  3. If cells are still open, the first keeps its present value, and step 2 resumes. Cells that move
+     a node come first, from the top; then the weights, left to right; then the rest of a, row by row.
+- There are four outcomes, and the last three leave the table, undo and redo as they were.
+  - **Solved.** The new values are one change. The message gives the order that was asked for, and
+    the one that's awarded if that's higher, and names the cells that kept their values in step 3.
+  - **Impossible.** The conditions conflict before step 3 is used. The message names the one that
+    couldn't be met, when the lowest linear condition is always used next.
+  - **Not found.** They conflict after step 3 was used. The message names the cells that were kept.
+  - **Overflow.** A value in the answer doesn't fit, or a condition up to that order would overflow in
+    the new table. Large numbers met only while solving don't count.
+- If nothing is marked, or the table already has that order or higher, solving says so and changes
+  nothing. With nothing marked, `=` says so at once but still takes the order or Esc, so that a quick
+  `=4` doesn't start typing in a cell. Any other key is ignored while it asks.
+- Every message can be read whole at 80 by 24. A list of cells names 20, and then counts the rest.
+- Thirteen stages of small fractions, all marked, take two seconds at most.
