@@ -3,6 +3,7 @@ import ./analysis { Analysis }
 import ./conditions { Condition }
 import ./document { Document }
 import ./fraction
+import ./methods { Method }
 import ./tableau { Cell, Tableau }
 
 pub type Mode =
@@ -33,6 +34,8 @@ pub type App {
   pub readonly document: Document,
   pub readonly analysis: Analysis,
   pub readonly cursor: Cell = Cell { row: 1, column: 0 },
+  // The cells to solve for. They're no part of the table, so they aren't saved or undone.
+  pub readonly marks: Set<Cell> = Set(),
   // A position in the list of conditions.
   pub readonly selected: Size = 0,
   pub readonly page: Page = :conditions,
@@ -141,6 +144,18 @@ pub fn App.finish_typing(edit self) {
 
   @mode = :browsing
   @set_cell(value)
+  @move_on()
+}
+
+pub fn App.toggle_mark(edit self) {
+  if @marks.has(@cursor) { _ = @marks.swap_remove(@cursor) } else { @marks.add(@cursor) }
+  @move_on()
+}
+
+pub fn App.clear_marks(edit self) { @marks.clear() }
+
+// Goes to the next cell in reading order, and stays on the last.
+fn App.move_on(edit self) {
   if @cursor.column + 1 < @cursor.row {
     @move_cursor(0, 1)
   } else if @cursor.row < @analysis.tableau.stages() {
@@ -165,7 +180,12 @@ pub fn App.remove_stage(edit self) {
   }
 }
 
-pub fn App.change_to(edit self, take tableau: Tableau) {
+pub fn App.load(edit self, method: Method) {
+  @clear_marks()
+  @change_to(method.tableau())
+}
+
+fn App.change_to(edit self, take tableau: Tableau) {
   if tableau == @analysis.tableau { return }
   @undo_history.push(@version())
   @redo_history.clear()
@@ -197,6 +217,7 @@ fn App.version(self) -> Version {
 }
 
 fn App.restore(edit self, version: Version) {
+  @marks = Set.of(@marks.filter_map(cell => @analysis.tableau.same_cell_in(version.tableau, cell)))
   @analysis = Analysis.of(version.tableau)
   @part = 0
   @cursor = @analysis.tableau.nearest_cell(version.cursor.row, version.cursor.column)

@@ -13,23 +13,24 @@ const margin = Style { dim: true }
 // Returns how many lines the whole tableau takes.
 pub fn height(tableau: Tableau) -> Size { tableau.stages() + 2 }
 
-// A tableau that's larger than the frame scrolls, to keep the cursor in view. The `marked` cells
+// A tableau that's larger than the frame scrolls, to keep the cursor in view. The `involved` cells
 // are underlined, in the given color.
 pub fn draw(
   edit frame: Frame,
   tableau: Tableau,
   cursor: Cell,
-  marked: Set<Cell>,
+  marks: Set<Cell>,
+  involved: Set<Cell>,
   color: tui.Color,
 ) {
   stages = tableau.stages()
   nodes = List.filled_by(stages, stage => tableau.node_text(stage))
   rule_column = (nodes.map(node => node.size).max() else panic("there's always a stage")) + 1
-  ends = column_ends(tableau, rule_column)
+  ends = column_ends(tableau, marks, rule_column)
   width = ends[stages - 1]
 
   // The middle of the cursor's number is what's centered, so that all of it shows if it can.
-  middle = ends[cursor.column] - ("{tableau.at(cursor)}".size + 1) / 2
+  middle = ends[cursor.column] - (cell_text(tableau, marks, cursor).size + 1) / 2
   room = frame.columns - 2 * edge
   left = scrolled_by(middle, width, room)
   top = scrolled_by(line_of(cursor.row, stages), height(tableau), frame.rows)
@@ -37,17 +38,17 @@ pub fn draw(
 
   rule = "─".repeat(rule_column) + "┼" + "─".repeat(width - rule_column)
   frame.put(origin, stages - top, rule, margin)
-  for row, values in tableau.rows {
+  for row in 0..=stages {
     line = line_of(row, stages) - top
     frame.put(origin + rule_column, line, "│", margin)
     if row < stages {
       put_number(edit frame, origin + rule_column - 1, line, nodes[row], margin)
     }
 
-    for column, value in values {
+    for column in 0..row {
       cell = Cell { row, column }
-      style = if marked.has(cell) { Style { color, underline: true } } else { Style {} }
-      put_number(edit frame, origin + ends[column], line, "{value}", Style {
+      style = if involved.has(cell) { Style { color, underline: true } } else { Style {} }
+      put_number(edit frame, origin + ends[column], line, cell_text(tableau, marks, cell), Style {
         ..style,
         reverse: cell == cursor,
       })
@@ -59,6 +60,10 @@ pub fn draw(
   if top + frame.rows < height(tableau) { frame.put(last_column, frame.rows - 1, "↓", margin) }
   if left > 0 { frame.put(0, frame.rows / 2, "←", margin) }
   if left + room < width { frame.put(last_column, frame.rows / 2, "→", margin) }
+}
+
+fn cell_text(tableau: Tableau, marks: Set<Cell>, cell: Cell) -> Text {
+  if marks.has(cell) { "{tableau.at(cell)}?" } else { "{tableau.at(cell)}" }
 }
 
 // Draws a number that ends just before this column. Part of a fraction would read as another
@@ -84,11 +89,14 @@ fn line_of(row: Size, stages: Size) -> Int {
 }
 
 // Returns the position just after each column's widest fraction.
-fn column_ends(tableau: Tableau, rule_column: Int) -> List<Int> {
+fn column_ends(tableau: Tableau, marks: Set<Cell>, rule_column: Int) -> List<Int> {
   var ends = List<Int>(), end = rule_column
   for column in 0..tableau.stages() {
     var widest = 3
-    for values in tableau.rows[column + 1..] { widest = max(widest, "{values[column]}".size) }
+    for row in column + 1..=tableau.stages() {
+      widest = max(widest, cell_text(tableau, marks, Cell { row, column }).size)
+    }
+
     end += gap + widest
     ends.push(end)
   }

@@ -2,9 +2,14 @@ import sim { Sim }
 import ./helpers { filled_tableau }
 
 // Returns the numbers on each line.
-fn numbers_drawn(tableau: Tableau, cursor: Cell, size: (Int, Int)) -> List<List<Text>> {
+fn numbers_drawn(
+  tableau: Tableau,
+  cursor: Cell,
+  marks: Set<Cell>,
+  size: (Int, Int),
+) -> List<List<Text>> {
   var frame = Frame.new(size)
-  draw(edit frame, tableau, cursor, Set<Cell>(), :red)
+  draw(edit frame, tableau, cursor, marks, Set<Cell>(), :red)
   var text = frame.text()
   for mark in "│─┼…←→↑↓".chars { text = text.replace("{mark}", " ") }
   text.lines().map(line => line.words().map(word => "{word}"))
@@ -21,9 +26,14 @@ test "a number is drawn whole or not at all, and the cursor's is drawn if there'
   })
 
   cursor = tableau.nearest_cell(Sim.below(10), Sim.below(10))
-  drawn = numbers_drawn(tableau, cursor, (columns / 2, 1 + rows / 16))
+  marks =
+    Set.of(List.filled_by(Sim.below(10), _ => tableau.nearest_cell(Sim.below(10), Sim.below(10))))
+  drawn = numbers_drawn(tableau, cursor, marks, (columns / 2, 1 + rows / 16))
   true_rows = List.filled_by(tableau.rows.size, row => {
-    cells = tableau.rows[row].map(value => "{value}")
+    cells = List.filled_by(row, column => {
+      "{tableau.rows[row][column]}{if marks.has(Cell { row, column }) { "?" } else { "" }}"
+    })
+
     if row < tableau.stages() { [tableau.node_text(row)] + cells } else { cells }
   })
 
@@ -32,6 +42,6 @@ test "a number is drawn whole or not at all, and the cursor's is drawn if there'
       or true_rows.any(row => " {row.join(" ")} ".contains(" {numbers.join(" ")} "))
   }
 
-  at_cursor = "{tableau.at(cursor)}"
+  at_cursor = "{tableau.at(cursor)}{if marks.has(cursor) { "?" } else { "" }}"
   if at_cursor.size + 2 <= columns / 2 { expect drawn.any(numbers => numbers.has(at_cursor)) }
 }

@@ -29,6 +29,20 @@ pub fn Tableau.nearest_cell(self, row: Int, column: Int) -> Cell {
   Cell { row: nearest_row, column: column.clamp(0, nearest_row - 1) }
 }
 
+// Returns the cell that has the same name in the other table, if it has one. The weights are always
+// the last row, so they move when the number of stages changes.
+pub fn Tableau.same_cell_in(self, other: Tableau, cell: Cell) -> Cell? {
+  if cell.row < @stages() {
+    return if cell.row < other.stages() { cell } else { none }
+  }
+
+  if cell.column < other.stages() {
+    Cell { row: other.stages(), column: cell.column }
+  } else {
+    none
+  }
+}
+
 spec fn row_sum(row: [Fraction], count: Int) -> Exact {
   require 0 <= count <= row.size
 

@@ -72,18 +72,18 @@ fn file_status(app: App) -> Text {
   if app.document.is_new() { "new: {name}" } else { name }
 }
 
-// While the conditions are shown, the cells that the selected one involves are marked.
+// While the conditions are shown, the cells that the selected one involves are underlined.
 fn grid(app: App, max_rows: Size) {
   (tableau, condition) = (app.analysis.tableau, app.selected_condition())
-  var marked = Set<Cell>()
+  var involved = Set<Cell>()
   if app.page is :conditions {
-    marked.extend(explain.cells_involved(condition.tree, tableau.stages()))
+    involved.extend(explain.cells_involved(condition.tree, tableau.stages()))
   }
 
   color = conditions_view.color_of(condition.outcome)
   ui.canvas(
     height: :fixed(min(grid_view.height(tableau), max_rows)),
-    (edit frame) => grid_view.draw(edit frame, tableau, app.cursor, marked, color),
+    (edit frame) => grid_view.draw(edit frame, tableau, app.cursor, app.marks, involved, color),
   )
 }
 
@@ -141,6 +141,8 @@ fn editing_keys(edit app: App) {
     if ui.is_pressed(:char(first)) { app.start_typing("{first}") }
   }
 
+  if ui.is_pressed(:char(' ')) { app.toggle_mark() }
+  if ui.is_pressed(:escape) { app.clear_marks() }
   if ui.is_pressed(:tab) { app.turn_page(1) }
   if ui.is_pressed(:tab, mods: :shift) { app.turn_page(-1) }
   if ui.is_pressed(:char('a')) { app.add_stage() }
@@ -171,10 +173,7 @@ fn bottom_lines(edit app: App) {
           text: " {name} = {app.analysis.tableau.at(app.cursor)}",
           style: Style { bold: true },
         },
-        tui.Run {
-          text: "   Arrows move. Type a fraction to change it.",
-          style: Style { dim: true },
-        },
+        tui.Run { text: "   {cell_help(app)}", style: Style { dim: true } },
       ],
       wraps: false,
     )
@@ -185,6 +184,15 @@ fn bottom_lines(edit app: App) {
     some(:problem(text)) => ui.text(" {text}", style: Style { color: :red, bold: true })
     none => ui.label(key_help(app), style: Style { dim: true })
   }
+}
+
+// The keys for marks come first, since a long value leaves little room.
+fn cell_help(app: App) -> Str {
+  if app.marks.is_empty() {
+    return "Space marks. Arrows move. Type a fraction to change it."
+  }
+
+  "Space marks, Esc unmarks all. Arrows move."
 }
 
 fn key_help(app: App) -> Str {
@@ -204,7 +212,7 @@ fn method_dialog(edit app: App, highlighted: Size) {
     )
     app.mode = :choosing_method(chosen)
     if ui.is_pressed(:enter, help: "load") {
-      app.change_to(Method.all[chosen].tableau())
+      app.load(Method.all[chosen])
       app.mode = :browsing
     }
 

@@ -396,6 +396,55 @@ test "an overwrite that fails says so, and leaves the work unsaved" {
   expect saved_tableau() == Method.midpoint.tableau()
 }
 
+// Returns the names of the marked cells, in reading order.
+fn Editor.marked(self) -> Text {
+  cells = @app.marks.keys().sorted_by(cell => (cell.row, cell.column))
+  cells.map(cell => @app.analysis.tableau.name_of(cell)).join(" ")
+}
+
+test "Space marks or unmarks a cell, and moves on" {
+  var editor = after(:kutta, "  " + down + " ")
+  expect editor.marked() == "a21 a31 b2" and editor.shows("b3 = 1/6")
+  expect editor.shows("1/2 │ 1/2? 1 │ -1? 2 ─") and editor.shows("│ 1/6 2/3? 1/6 ─")
+  editor.press("   " + up.repeat(2) + " ")
+  expect editor.marked() == "a31 b2 b3" and editor.shows("a31 = -1")
+}
+
+test "a mark outlasts a new value, and isn't undone" {
+  var editor = after(:kutta, " " + up + "1/3\r ")
+  expect editor.shows("1/3?")
+  editor.press("u")
+  expect editor.shows("1/2?") and editor.marked() == "a21 a31"
+  editor.press("u")
+  expect editor.shows("nothing to undo") and editor.marked() == "a21 a31"
+}
+
+test "Esc while browsing, or loading a method, clears the marks" {
+  expect after(:euler, " ").shows("Esc unmarks all")
+  expect after(:kutta, "  " + escape).marked() == ""
+  expect after(:kutta, "  m\ru").marked() == ""
+  expect after(:euler, " m\r").marked() == ""
+  expect after(:kutta, "  " + each("7", "m", "7\rq") + escape).marked() == "a21 a31"
+}
+
+test "a mark stays with its cell until that's removed, and isn't saved" {
+  var editor = after(:classic, "s " + down + right.repeat(2) + "  " + right.repeat(2) + " ")
+  expect editor.marked() == "a21 a43 b1 b4" and not editor.shows("unsaved")
+  editor.press("a")
+  expect editor.marked() == "a21 a43 b1 b4"
+  editor.press("xx")
+  expect editor.marked() == "a21 b1"
+  editor.press("u")
+  expect editor.shows("4 stages") and editor.marked() == "a21 b1"
+  editor.press("s")
+  expect after(:euler, "").shows("4 stages") and after(:euler, "").marked() == ""
+}
+
+test "a mark on a stage that's undone doesn't come back with it" {
+  expect after(:euler, "a   ").marked() == "a21 b1 b2"
+  expect after(:euler, "a   ur").marked() == "b1"
+}
+
 table Keys    | typed: Str {
   go_up       | up
   go_down     | down
@@ -419,6 +468,7 @@ table Keys    | typed: Str {
   redo        | "r"
   menu        | "m"
   save        | "s"
+  mark        | " "
 }
 
 // A panic in the view would fail this too, since a Session doesn't recover from one.
@@ -433,6 +483,7 @@ test "after any keys, on any screen, the results are those of the table" (
     editor.press(step.typed)
     shown = editor.app.analysis
     expect shown == Analysis.of(shown.tableau)
+    expect editor.app.marks.all(cell => cell.column < cell.row <= shown.tableau.stages())
     if not editor.app.document.is_new() and not editor.app.has_unsaved_changes() {
       expect Fs.files["method.json"] == saved.encode(shown)
     }
