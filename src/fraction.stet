@@ -69,7 +69,7 @@ fn gcd(a: i128, b: i128) -> i128 {
 }
 
 // Fails only if the fraction is still too large in lowest terms.
-fn reduced(numerator: i128, denominator: i128) -> Fraction {
+pub fn reduced(numerator: i128, denominator: i128) -> Fraction {
   require numerator > i128.min_value(), denominator > 0
   spec exact = Exact { top: numerator, bottom: denominator }
   claim if succeeds { same(result.value(), exact) }
