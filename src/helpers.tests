@@ -3,7 +3,7 @@ import sim { Sim }
 import ./methods { written }
 import ./polynomial { Polynomial }
 import ./stability { Stability }
-import ./tableau { Tableau }
+import ./tableau { Cell, Tableau }
 
 // Returns a tableau of one to four stages, whose cells are the first of these ten, in reading
 // order.
@@ -20,6 +20,19 @@ pub fn filled_tableau(stages: Size, cell: fn(Size, Size) -> Text) -> Tableau {
     above => List.filled_by(above + 1, column => cell(above + 1, column)).join(" "),
   )
   written(lines)
+}
+
+// Reads a table whose rows have semicolons between them, and whose marked cells end in ?.
+pub fn with_marks(text: Str) -> (Tableau, List<Cell>) {
+  lines = text.split(';').list()
+  var marks = List<Cell>()
+  for above, line in lines {
+    for column, word in line.words().list() {
+      if word.ends_with("?") { marks.push(Cell { row: above + 1, column }) }
+    }
+  }
+
+  (written(text.replace("?", "").split(';').list()), marks)
 }
 
 // Returns the second-order method that takes `stages` small Euler steps and averages them. Its
