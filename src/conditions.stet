@@ -11,7 +11,7 @@ import ./weights { elementary_weight, exact_weight, weight_fits }
 
 pub const max_order = 5
 
-const all_trees: List<Tree> = trees.up_to(max_order)
+pub const all_trees: List<Tree> = trees.up_to(max_order)
 
 // `differs` holds the actual value. After an overflow, nobody knows whether the condition holds.
 pub type Outcome = holds | differs(Fraction) | overflow
