@@ -4,12 +4,15 @@ import ./conditions { Condition }
 import ./document { Document }
 import ./fraction
 import ./methods { Method }
+import ./solver
+import ./solver_messages as messages
 import ./tableau { Cell, Tableau }
 
 pub type Mode =
   | browsing
   | typing
   | choosing_method(highlighted: Size)
+  | choosing_order
   | confirming_quit
   | confirming_overwrite
 
@@ -177,6 +180,29 @@ pub fn App.remove_stage(edit self) {
     @change_to(smaller)
   } else {
     @notice = :problem("A method needs at least one stage.")
+  }
+}
+
+pub fn App.solve(edit self, order: Int) {
+  @mode = :browsing
+  if @marks.is_empty() {
+    @notice = :problem(messages.nothing_marked)
+    return
+  }
+
+  if @analysis.verdict.order >= order {
+    @notice = :news(messages.has_order_already(@analysis.verdict.order))
+    return
+  }
+
+  match solver.solve(@analysis.tableau, @marks.keys(), order) {
+    :solved(answer, kept) => {
+      @change_to(answer)
+      @notice = :news(messages.solved(@analysis.tableau, order, @analysis.verdict.order, kept))
+    }
+    :impossible(conflict) => @notice = :problem(messages.impossible(order, conflict))
+    :not_found(kept) => @notice = :problem(messages.not_found(@analysis.tableau, order, kept))
+    :overflow => @notice = :problem(messages.overflow(order))
   }
 }
 

@@ -2,12 +2,14 @@
 import extra/term_ui as ui
 import extra/tui { Style }
 import ./app { App, Page }
+import ./conditions { max_order }
 import ./conditions_view
 import ./errors_view
 import ./explain
 import ./fraction
 import ./grid_view
 import ./methods { Method }
+import ./solver_messages
 import ./stability_view
 import ./tableau { Cell }
 
@@ -33,6 +35,7 @@ pub fn show(edit app: App) {
   match app.mode {
     :browsing | :typing => {}
     :choosing_method(highlighted) => method_dialog(edit app, highlighted)
+    :choosing_order => order_dialog(edit app)
     :confirming_quit => quit_dialog(edit app)
     :confirming_overwrite => overwrite_dialog(edit app)
   }
@@ -143,6 +146,7 @@ fn editing_keys(edit app: App) {
 
   if ui.is_pressed(:char(' ')) { app.toggle_mark() }
   if ui.is_pressed(:escape) { app.clear_marks() }
+  if ui.is_pressed(:char('=')) { app.mode = :choosing_order }
   if ui.is_pressed(:tab) { app.turn_page(1) }
   if ui.is_pressed(:tab, mods: :shift) { app.turn_page(-1) }
   if ui.is_pressed(:char('a')) { app.add_stage() }
@@ -189,10 +193,10 @@ fn bottom_lines(edit app: App) {
 // The keys for marks come first, since a long value leaves little room.
 fn cell_help(app: App) -> Str {
   if app.marks.is_empty() {
-    return "Space marks. Arrows move. Type a fraction to change it."
+    return "Space marks, = solves. Arrows move. Type a fraction to change it."
   }
 
-  "Space marks, Esc unmarks all. Arrows move."
+  "Space marks, = solves, Esc unmarks all. Arrows move."
 }
 
 fn key_help(app: App) -> Str {
@@ -214,6 +218,23 @@ fn method_dialog(edit app: App, highlighted: Size) {
     if ui.is_pressed(:enter, help: "load") {
       app.load(Method.all[chosen])
       app.mode = :browsing
+    }
+
+    if ui.is_pressed(:escape, help: "cancel") { app.mode = :browsing }
+    ui.key_help()
+  })
+}
+
+// This opens even with nothing marked, or the digit of a quick "=4" would start to replace a cell.
+fn order_dialog(edit app: App) {
+  ui.dialog("order", "Solve for the marked cells", width: :fixed(60), gap: 1, () => {
+    if app.marks.is_empty() {
+      ui.text(solver_messages.nothing_marked, style: Style { bold: true })
+    }
+
+    ui.text("Press the order that you want, from 1 to {max_order}.")
+    for order in 1..=max_order {
+      if ui.is_pressed(:char(Char(u8('0' + order)))) { app.solve(order) }
     }
 
     if ui.is_pressed(:escape, help: "cancel") { app.mode = :browsing }
