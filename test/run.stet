@@ -17,6 +17,7 @@ fn wait_for(terminal: net.Conn, edit screen: tui.Pane, text: Str) {
 }
 
 // Starts the program, and for each step types the keys and waits for the text. Then quits.
+// A step that solves has two seconds.
 fn play(steps: [(Str, Str)]) {
   program = settings.program("PROGRAM") else panic("PROGRAM isn't set")
   options = exec.Start {
@@ -31,8 +32,10 @@ fn play(steps: [(Str, Str)]) {
   terminal = Exec.stream(child, :input) else panic("it has no terminal")
   var screen = tui.Pane.new(80, 24, 0)
   for (keys, text) in steps {
+    start = Clock.monotonic()
     terminal.add(keys.bytes)
     wait_for(terminal, edit screen, text)
+    if keys.starts_with("=") and Clock.monotonic() - start > 2s { panic("{keys} took too long") }
   }
 
   terminal.add("q".bytes)
@@ -42,17 +45,17 @@ fn play(steps: [(Str, Str)]) {
   if not exec.wait_for_end(child) is :exited(0) { panic("it didn't end cleanly") }
 }
 
+fn method_file(stages: Size, cell: fn(Size, Size) -> Text) -> Text {
+  rows = List.filled_by(stages + 1, row => List.filled_by(row, column => cell(row, column)))
+  "\{\"a\": {json.encode(rows[..stages])}, \"b\": {json.encode(rows[stages])}}"
+}
+
 // This has as many stages as the largest methods in use, and fills every cell with 16 digits.
 fn large_method() -> Text {
-  stages = 35
-  rows = List.filled_by(
-    stages + 1,
-    row => List.filled_by(
-      row,
-      column => "0.{1_000_000_000_000_001 + 7919 * row * row + 104_729 * column}",
-    ),
+  method_file(
+    35,
+    (row, column) => "0.{1_000_000_000_000_001 + 7919 * row * row + 104_729 * column}",
   )
-  "\{\"a\": {json.encode(rows[..stages])}, \"b\": {json.encode(rows[stages])}}"
 }
 
 fn main() {
@@ -60,6 +63,16 @@ fn main() {
   saved = json.parse(io.read("method.json"))
   if saved.at("results").at("order").int() != 1 { panic("it saved the wrong order") }
   play([("", "a21 = 1/3")])
+
+  io.save("method.json", method_file(13, (row, column) => "1/{1 + (row * row + column) % 7}"))
+  play([
+    ("", "13 stages"),
+    (" ".repeat(91), "b13 ="),
+    ("=5", "Not found"),
+    ("=4", "Overflow"),
+    ("=2", "Solved for order 2"),
+    ("s", "Saved the method"),
+  ])
 
   io.save("method.json", large_method())
   play([
