@@ -43,7 +43,7 @@ pub fn Tableau.same_cell_in(self, other: Tableau, cell: Cell) -> Cell? {
   }
 }
 
-spec fn row_sum(row: [Fraction], count: Int) -> Exact {
+pub spec fn row_sum(row: [Fraction], count: Int) -> Exact {
   require 0 <= count <= row.size
 
   if count == 0 { whole(0) } else { sum(row_sum(row, count - 1), row[count - 1].value()) }
