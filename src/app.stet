@@ -184,6 +184,21 @@ pub fn App.remove_stage(edit self) {
 }
 
 pub fn App.solve(edit self, order: Int) {
+  spec start = old @analysis.tableau
+  spec marks = (old @marks).keys()
+
+  // It either changes nothing, or makes one change that gives the order.
+  claim if @analysis.tableau == start {
+    @undo_history == old @undo_history and @redo_history == old @redo_history
+  } else {
+    @analysis.verdict.order >= order
+      and solver.changes_only_marks(start, marks, @analysis.tableau)
+      and @undo_history.size == old @undo_history.size + 1
+      and @undo_history[@undo_history.size - 1].tableau == start
+  }
+
+  claim before messages.impossible(told, _) { solver.is_impossible(start, marks, told) }
+
   @mode = :browsing
   if @marks.is_empty() {
     @notice = :problem(messages.nothing_marked)

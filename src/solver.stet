@@ -1,11 +1,14 @@
 // Solves for the marked cells as a student would. It uses the conditions that are linear, and when
 // those run out, lets a cell keep its value. NOTES.md has the steps.
 import ./conditions
-import ./fraction { Overflow }
+import ./exact { Exact, same, same_is_transitive }
+import ./fraction { Fraction, Overflow }
 import ./linear
 import ./linearity { is_linear }
-import ./tableau { Cell, Tableau }
+import ./shapes { gamma }
+import ./tableau { Cell, Tableau, row_sum }
 import ./trees { Tree }
+import ./trial { Trial, Values }
 import ./worksheet { Worksheet, node_of }
 
 // `kept` lists the cells that kept their values for want of a linear condition.
@@ -15,7 +18,42 @@ pub type Outcome =
   | not_found(kept: List<Cell>)
   | overflow
 
+// Says that no unmarked cell has changed, and nor has the node of a row with two or more marks.
+pub spec fn changes_only_marks(before: Tableau, marks: [Cell], after: Tableau) -> Bool {
+  has_unmarked_cells(before, marks, after) and has_nodes(before, marks, after, before.stages())
+}
+
+spec fn has_unmarked_cells(before: Tableau, marks: [Cell], after: Tableau) -> Bool {
+  after.rows.size == before.rows.size and every row in 0..before.rows.size {
+    every column in 0..row {
+      marks.has(Cell { row, column }) or after.rows[row][column] == before.rows[row][column]
+    }
+  }
+}
+
+spec fn has_nodes(before: Tableau, marks: [Cell], after: Tableau, count: Int) -> Bool {
+  count <= before.rows.size and count <= after.rows.size and every row in 0..count {
+    if marks.count(cell => cell.row == row) >= 2 {
+      same(row_sum(after.rows[row], row), row_sum(before.rows[row], row))
+    }
+  }
+}
+
+// Says that no fractions in the marked cells, however large, give this order with the kept nodes.
+pub spec fn is_impossible(tableau: Tableau, marks: [Cell], order: Int) -> Bool {
+  every values: Values {
+    trial = Trial { tableau, marks, values }
+    not (trial.keeps_nodes() and trial.has_order(order))
+  }
+}
+
 pub fn solve(tableau: Tableau, marks: [Cell], order: Int) -> Outcome {
+  claim if result is :solved(answer, _) {
+    conditions.judge(answer).order >= order and changes_only_marks(tableau, marks, answer)
+  }
+
+  claim if result is :impossible(_) { is_impossible(tableau, marks, order) }
+
   var sheet = with_kept_nodes(tableau, marks)
   var unused = conditions.all_trees.filter(tree => tree.order() <= order)
   if use_linear(edit sheet, edit unused) is some(conflict) { return :impossible(conflict) }
@@ -53,8 +91,18 @@ fn turn_of(tableau: Tableau, marks: [Cell], cell: Cell) -> Int {
 }
 
 fn with_kept_nodes(tableau: Tableau, marks: [Cell]) -> Worksheet {
+  claim every values: Values {
+    trial = Trial { tableau, marks, values }
+    if trial.keeps_nodes() { result.allows(trial) }
+  }
+
   var sheet = Worksheet.new(tableau, marks)
   for stage in 0..tableau.stages() {
+    invariant every values: Values {
+      trial = Trial { tableau, marks, values }
+      if trial.keeps_nodes() { sheet.allows(trial) }
+    }
+
     if not keeps_node(marks, stage) { continue }
     if not sheet.equate(sheet.nodes[stage], node_of(tableau.rows[stage])) {
       panic("a row with marks can have any node")
@@ -67,19 +115,56 @@ fn with_kept_nodes(tableau: Tableau, marks: [Cell]) -> Worksheet {
 // Uses conditions until none that's left is linear. Returns one that conflicts with those before
 // it.
 fn use_linear(edit sheet: Worksheet, edit unused: List<Tree>) -> Tree? {
+  // Values that satisfy all of these conditions never lead to a conflict.
+  claim every trial: Trial {
+    if (old sheet).allows(trial) and every tree in old unused { trial.satisfies(tree) } {
+      result is none
+    }
+  }
+
   while unused.find_where(tree => is_linear(sheet, tree)) is some(position) {
+    invariant every trial: Trial {
+      if (old sheet).allows(trial) and every tree in old unused { trial.satisfies(tree) } {
+        sheet.allows(trial) and every tree in unused { trial.satisfies(tree) }
+      }
+    }
+
     tree = unused.remove(position)
-    weight = sheet.weight(tree) else panic("a linear condition never multiplies two unknowns")
-    if not sheet.equate(weight, linear.constant(fraction.one_over(tree.density()))) { return tree }
+    if not use_condition(edit sheet, tree) { return tree }
   }
 
   none
 }
 
+// Returns false if it conflicts with those before it.
+fn use_condition(edit sheet: Worksheet, tree: Tree) -> Bool {
+  claim every trial: Trial {
+    if (old sheet).allows(trial) and trial.satisfies(tree) { result and sheet.allows(trial) }
+  }
+
+  weight = sheet.weight(tree) else panic("a linear condition never multiplies two unknowns")
+  required = linear.constant(fraction.one_over(tree.density()))
+  prove every trial: Trial {
+    if sheet.allows(trial) and trial.satisfies(tree) {
+      same(weight.value(trial.values), required.value(trial.values))
+    }
+  } by {
+    spec exact = Exact { top: 1, bottom: gamma(tree) }
+    same_is_transitive(weight.value(trial.values), trial.weight(tree), exact)
+    same_is_transitive(weight.value(trial.values), exact, required.value(trial.values))
+  }
+
+  sheet.equate(weight, required)
+}
+
 // Fails with Overflow if a value doesn't fit.
 fn filled_in(tableau: Tableau, marks: [Cell], sheet: Worksheet) -> Tableau {
+  claim if succeeds { has_unmarked_cells(tableau, marks, result) }
+
   var answer = tableau
   for cell in marks {
+    invariant has_unmarked_cells(tableau, marks, answer)
+
     answer = answer.with_cell(cell, sheet.at(cell).to_fraction())
   }
 
@@ -87,10 +172,31 @@ fn filled_in(tableau: Tableau, marks: [Cell], sheet: Worksheet) -> Tableau {
 }
 
 fn has_kept_nodes(tableau: Tableau, marks: [Cell], answer: Tableau) -> Bool {
+  require answer.stages() == tableau.stages()
+  claim if result { has_nodes(tableau, marks, answer, tableau.stages()) }
+
   for stage in 0..tableau.stages() {
-    moved_by = node_of(answer.rows[stage]).minus(node_of(tableau.rows[stage]))
-    if keeps_node(marks, stage) and not moved_by.is_zero() { return false }
+    invariant has_nodes(tableau, marks, answer, stage)
+
+    if keeps_node(marks, stage) and not has_same_node(answer.rows[stage], tableau.rows[stage]) {
+      return false
+    }
   }
 
   true
+}
+
+fn has_same_node(row: [Fraction], other: [Fraction]) -> Bool {
+  claim if result { same(row_sum(row, row.size), row_sum(other, other.size)) }
+
+  (node, other_node) = (node_of(row), node_of(other))
+  difference = node.minus(other_node)
+  spec values = Values { tops: [], bottom: 1 }
+  prove if difference.is_zero() { same(row_sum(row, row.size), row_sum(other, other.size)) } by {
+    prove difference.value(values).top == 0
+    same_is_transitive(row_sum(row, row.size), node.value(values), other_node.value(values))
+    same_is_transitive(row_sum(row, row.size), other_node.value(values), row_sum(other, other.size))
+  }
+
+  difference.is_zero()
 }

@@ -4,6 +4,7 @@ import ./exact { Exact, product, same, sum, whole }
 import ./shapes { gamma, nodes }
 import ./tableau { Cell, Tableau, row_sum }
 import ./trees { Tree }
+import ./weights { exact_dot, exact_stage_weights, exact_weight }
 
 // A value for each mark. Any fractions can be written like this, over one denominator.
 pub spec data Values { tops: List<Int>, bottom: Int } where bottom > 0
@@ -49,9 +50,13 @@ pub spec fn Trial.weight(self, tree: Tree) -> Exact {
   @dot(@tableau.stages(), @stage_weights(tree), @tableau.stages())
 }
 
+pub spec fn Trial.satisfies(self, tree: Tree) -> Bool {
+  same(@weight(tree), Exact { top: 1, bottom: gamma(tree) })
+}
+
 pub spec fn Trial.has_order(self, order: Int) -> Bool {
   every tree: Tree {
-    if nodes(tree) <= order { same(@weight(tree), Exact { top: 1, bottom: gamma(tree) }) }
+    if nodes(tree) <= order { @satisfies(tree) }
   }
 }
 
@@ -62,4 +67,36 @@ pub spec fn Trial.keeps_nodes(self) -> Bool {
       same(@total(row, row), row_sum(@tableau.rows[row], row))
     }
   }
+}
+
+// With nothing marked, these are the very weights that an order is awarded by.
+pub proof fn has_the_usual_weights(trial: Trial, tree: Tree) {
+  require trial.marks.is_empty()
+  claim trial.stage_weights(tree) == exact_stage_weights(trial.tableau, tree)
+  claim trial.weight(tree) == exact_weight(trial.tableau, tree)
+
+  if tree is :graft(trunk, branch) {
+    has_the_usual_weights(trial, trunk)
+    has_the_usual_weights(trial, branch)
+    below = trial.stage_weights(branch)
+    prove every i in 0..trial.tableau.stages() {
+      trial.dot(i, below, i) == exact_dot(trial.tableau.rows[i], below, i)
+    } by {
+      has_the_usual_dot(trial, i, below, i)
+    }
+  }
+
+  has_the_usual_dot(
+    trial,
+    trial.tableau.stages(),
+    trial.stage_weights(tree),
+    trial.tableau.stages(),
+  )
+}
+
+proof fn has_the_usual_dot(trial: Trial, row: Int, values: [Exact], count: Int) {
+  require trial.marks.is_empty(), 0 <= count <= row < trial.tableau.rows.size, count <= values.size
+  claim trial.dot(row, values, count) == exact_dot(trial.tableau.rows[row], values, count)
+
+  if count > 0 { has_the_usual_dot(trial, row, values, count - 1) }
 }

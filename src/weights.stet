@@ -17,7 +17,7 @@ pub spec fn exact_dot(row: [Fraction], values: [Exact], count: Int) -> Exact {
 
 // Butcher's rule. A leaf weighs 1 at every stage, and each branch multiplies the weight at stage i
 // by the sum over j of a[i][j] times the branch's own weight at stage j.
-spec fn exact_stage_weights(tableau: Tableau, tree: Tree) -> [Exact] {
+pub spec fn exact_stage_weights(tableau: Tableau, tree: Tree) -> [Exact] {
   claim result.size == tableau.stages()
 
   :graft(trunk, branch) = tree else return range_list(0, tableau.stages()).map(_ => whole(1))
