@@ -117,7 +117,6 @@ pub fn Linear.substitute(edit self, difference: Linear) {
   claim every values: Values {
     if difference.value(values).top == 0 { same(@value(values), (old self).value(values)) }
   } by {
-    prove difference.top(values) == 0
     spec pivot = term_value(difference.terms, difference.terms.size - 1)
     prove @top(values) * (old self).bottom() * pivot == (old self).top(values) * @bottom() * pivot
     prove @top(values) * (old self).bottom() == (old self).top(values) * @bottom()
@@ -155,11 +154,7 @@ fn reduced(terms: [Integer], denominator: Integer) -> Linear {
   }
 
   var size = terms.size
-  while size > 0 and terms[size - 1].is_zero() {
-    invariant every at in size..terms.size { terms[at].value() == 0 }
-
-    size -= 1
-  }
+  while size > 0 and terms[size - 1].is_zero() { size -= 1 }
 
   var divisor = denominator.abs()
   for number in terms { divisor = gcd(divisor, number) }

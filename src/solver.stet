@@ -150,7 +150,6 @@ fn use_condition(edit sheet: Worksheet, tree: Tree) -> Bool {
     }
   } by {
     spec exact = Exact { top: 1, bottom: gamma(tree) }
-    same_is_transitive(weight.value(trial.values), trial.weight(tree), exact)
     same_is_transitive(weight.value(trial.values), exact, required.value(trial.values))
   }
 
@@ -163,8 +162,6 @@ fn filled_in(tableau: Tableau, marks: [Cell], sheet: Worksheet) -> Tableau {
 
   var answer = tableau
   for cell in marks {
-    invariant has_unmarked_cells(tableau, marks, answer)
-
     answer = answer.with_cell(cell, sheet.at(cell).to_fraction())
   }
 
@@ -176,8 +173,6 @@ fn has_kept_nodes(tableau: Tableau, marks: [Cell], answer: Tableau) -> Bool {
   claim if result { has_nodes(tableau, marks, answer, tableau.stages()) }
 
   for stage in 0..tableau.stages() {
-    invariant has_nodes(tableau, marks, answer, stage)
-
     if keeps_node(marks, stage) and not has_same_node(answer.rows[stage], tableau.rows[stage]) {
       return false
     }

@@ -85,13 +85,6 @@ pub proof fn has_the_usual_weights(trial: Trial, tree: Tree) {
       has_the_usual_dot(trial, i, below, i)
     }
   }
-
-  has_the_usual_dot(
-    trial,
-    trial.tableau.stages(),
-    trial.stage_weights(tree),
-    trial.tableau.stages(),
-  )
 }
 
 proof fn has_the_usual_dot(trial: Trial, row: Int, values: [Exact], count: Int) {

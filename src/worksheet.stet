@@ -1,6 +1,6 @@
 // A table that's being solved. Each cell is an expression in the unknowns that are still free, so
 // it has one possible value just when that's a constant.
-import ./exact { Exact, product, replace_in_product, replace_in_sum, same, same_is_transitive }
+import ./exact { Exact, product, same }
 import ./fraction { Fraction }
 import ./linear { Linear }
 import ./tableau { Cell, Tableau, row_sum }

@@ -49,6 +49,4 @@ proof fn zeros_add_nothing(terms: [Integer], values: Values, from: Int, to: Int)
 proof fn zero_if_same(z: Int, c: Int, x: Int, a: Int, y: Int, b: Int, scale: Int) {
   require a > 0, b > 0, c > 0, scale > 0, z * (a * b) == (b * x - a * y) * c
   claim (z == 0) == same(Exact { top: x, bottom: a * scale }, Exact { top: y, bottom: b * scale })
-
-  prove (z == 0) == (b * x - a * y == 0)
 }
