@@ -2,7 +2,8 @@
 
 A full-screen terminal editor for the Butcher tableau of an explicit Runge-Kutta method. As you edit
 its fractions, it checks the 17 order conditions up to order five exactly, plots where the method is
-stable, and measures its errors on five test equations.
+stable, and measures its errors on five test equations. It also solves exactly for cells that
+you mark.
 
     stet build
     tmp/main              # opens and saves method.json
@@ -18,6 +19,8 @@ for 80 by 24 or more.
 | A digit, `-`, `+` or `.` | Types a new value, such as `-3/8` or `0.25`. Enter accepts it, and Esc cancels. |
 | Enter | Edits the value that's there. |
 | Delete, Backspace | Set the cell to 0. |
+| Space | Marks or unmarks the cell as an unknown, and moves on. A marked cell ends in `?`. Esc clears all the marks. |
+| `=`, then `1` to `5` | Solves the marked cells for that order. |
 | `a`, `x` | Add a stage, and remove the last one. |
 | `m` | Loads a well-known method, from Euler to Dormand-Prince. |
 | `u`, `r` | Undo and redo. |
@@ -25,6 +28,13 @@ for 80 by 24 or more.
 | `j`, `k`, `n` | On Conditions: select the next, the previous, or the next that doesn't hold. Its cells are underlined in the table. If they're too many for the page, `j` and `k` go through them in parts. |
 | `i`, `o`, `f` | On Stability: zoom in, zoom out, and fit. If the text beside the plot is long, `j` and `k` go through it in parts. |
 | `s`, `q` | Save, and quit. |
+
+To derive a method, type a table with the nodes that you want, mark the cells that may change, and
+press `=`. A row of a with two or more marks keeps its node. The conditions that are linear are used
+first, and when they run out, a cell keeps its value and the message names it. So "impossible" means
+that no values would do, while "not found" means that other values in the named cells may. NOTES.md
+has the exact steps. With every cell marked, order 5 takes about 0.1 s for 13 stages, a few seconds
+for 35, and over a minute for 100, and the screen waits for it.
 
 The file is JSON. It has `a` and `b`, and under `results` the order, every condition, the stable
 step sizes and the measured errors. Only `a` and `b` are read back, so you can write one by hand:
@@ -56,6 +66,13 @@ that it can't panic.
   range's ends are the decimals that are shown. The search for ranges isn't proved: an exact check,
   which is, decides what's listed. What the search may leave out is only tested.
 
+**Solving**
+- Solving either leaves the table, undo and redo as they were, or makes one change to a table that's
+  awarded at least the order that was asked for, with every unmarked cell and kept node as it was. The
+  order and the nodes rest on a check of the answer, which is listed below.
+- It's called impossible only if no fractions in the marked cells, however large, satisfy the
+  conditions up to that order with the kept nodes. src/trial.stet defines that.
+
 **Results and saving**
 - The verdict, the stability and the measured errors that are kept with a table are that table's.
 - A save writes the encoding of the table that it's given, with those results, and work counts as
@@ -64,6 +81,8 @@ that it can't panic.
 ## What's checked as it runs
 - The library's gcd of large integers isn't proved. So each division by one is checked to leave
   nothing over, and panics if it does.
+- Each solved table is judged as a typed one is, and its kept nodes are added up again. If it lacked
+  the order or had moved one, solving would panic and leave the table as it was.
 
 ## What's only tested
 - That every stable step size is listed, but for the rounding of a range's ends, and for a range or a
@@ -73,6 +92,10 @@ that it can't panic.
   zoom. Their labels, and that no solid column holds an unstable step size, are checked up to
   eight stages and eight steps of zoom each way.
 - The measured errors, which are in floating point.
+- That solving finds an answer when the steps in NOTES.md do, and the same one, with the same kept
+  cells, conflict or overflow. It's compared with a slow model of those steps, up to six stages. The
+  proofs alone would allow a solver that never found one.
+- The marks, solving's messages, and that thirteen marked stages take two seconds at most.
 - The conditions' formulas, and when an order is called undecided.
 - That the cells listed for a condition are just those that can change its sum, up to seven stages.
 - That a number in the table is drawn whole or not at all, that each failed condition can be read in
