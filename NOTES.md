@@ -1,7 +1,9 @@
 # Notes
 
 ## Open questions about the spec
-None.
+- In decimals, a condition can fail by less than six digits show. Its required and actual values then
+  read alike, as in `✗ … ~0.333333 ~0.333333`, and `d` shows how they differ. That follows the
+  ticket's rounding, and rule 4 is taken to allow it. Should such a line keep its fractions instead?
 
 ## Rules that must always hold
 1. I'm awarded an order only when every condition up to that order holds in exact fractions.
@@ -15,6 +17,9 @@ None.
    for, with every unmarked cell and kept node exactly as it was.
 9. I'm told that it's impossible only if no values of the marked cells could give that order with
    those nodes.
+10. Switching between fractions and decimals never changes my table, my marks, undo or redo, the
+    order that I'm awarded, or what's saved.
+11. In the table and the conditions, a decimal without `~` is exactly the value.
 
 ## Other rules
 - The nodes c can't be edited, and there's no diagonal, so every method is explicit.
@@ -75,3 +80,15 @@ None.
   `=4` doesn't start typing in a cell. Any other key is ignored while it asks.
 - Every message can be read whole at 80 by 24. A list of cells names 20, and then counts the rest.
 - Thirteen stages of small fractions, all marked, take two seconds at most.
+
+### Decimals
+- The program starts in fractions, and `d` switches while browsing, on any page. The choice isn't
+  saved or undone, and isn't an unsaved change. The key is shown only while browsing, since in the
+  dialog for quitting `d` discards.
+- It applies to the table's cells and nodes, and to the conditions' required and actual values. The
+  cursor's line, typing, the messages, the text of the other pages and the file keep their fractions.
+- A decimal is the exact value rounded to six significant digits, with a tie going away from zero. If
+  that changed the value, it begins with `~`, before any minus sign.
+- Zeros at the end of the part after the point are dropped, and so is a point with nothing after it.
+- If the rounded number isn't 0, and its size is below 0.0001 or is 1,000,000 or more, it has one
+  digit before the point and a signed two-digit exponent, as in `2.5e+06`.
