@@ -4,6 +4,7 @@ import ./conditions { Condition }
 import ./document { Document }
 import ./fraction
 import ./methods { Method }
+import ./notation { Notation }
 import ./solver
 import ./solver_messages as messages
 import ./tableau { Cell, Tableau }
@@ -45,6 +46,7 @@ pub type App {
   // Text that's too long for the page is shown in parts. This one counts from 0.
   pub readonly part: Size = 0,
   pub readonly zoom: Zoom = 0,
+  pub readonly notation: Notation = :fractions,
   pub mode: Mode = :browsing,
   // What has been typed for the cell under the cursor, while the mode is `typing`.
   pub draft: Text = "",
@@ -131,6 +133,8 @@ pub fn App.turn_part(edit self, by: Int, parts: Size) -> Bool {
 pub fn App.zoom_by(edit self, steps: Int) { @zoom = (@zoom + steps).clamp(-max_zoom, max_zoom) }
 
 pub fn App.reset_zoom(edit self) { @zoom = 0 }
+
+pub fn App.switch_notation(edit self) { @notation = @notation.other() }
 
 pub fn App.start_typing(edit self, take text: Text) {
   @draft = text

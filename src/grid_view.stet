@@ -1,9 +1,14 @@
 // Draws the tableau as a textbook does, with the nodes c on the left and the weights b below a
 // rule.
 import extra/tui { Frame, Style }
+import ./notation { Notation }
 import ./tableau { Cell, Tableau }
 
-const gap = 2
+// Decimals are set closer, or Dormand-Prince wouldn't fit in 80 columns as its fractions do.
+table gap(notation: Notation) -> Size {
+  :fractions => 2
+  :decimals  => 1
+}
 
 // The column on each side that's kept for the arrows, so that none covers a digit.
 const edge = 1
@@ -18,19 +23,20 @@ pub fn height(tableau: Tableau) -> Size { tableau.stages() + 2 }
 pub fn draw(
   edit frame: Frame,
   tableau: Tableau,
+  notation: Notation,
   cursor: Cell,
   marks: Set<Cell>,
   involved: Set<Cell>,
   color: tui.Color,
 ) {
   stages = tableau.stages()
-  nodes = List.filled_by(stages, stage => tableau.node_text(stage))
+  nodes = List.filled_by(stages, stage => tableau.node_text(stage, notation))
   rule_column = (nodes.map(node => node.size).max() else panic("there's always a stage")) + 1
-  ends = column_ends(tableau, marks, rule_column)
+  ends = column_ends(tableau, notation, marks, rule_column)
   width = ends[stages - 1]
 
   // The middle of the cursor's number is what's centered, so that all of it shows if it can.
-  middle = ends[cursor.column] - (cell_text(tableau, marks, cursor).size + 1) / 2
+  middle = ends[cursor.column] - (cell_text(tableau, notation, marks, cursor).size + 1) / 2
   room = frame.columns - 2 * edge
   left = scrolled_by(middle, width, room)
   top = scrolled_by(line_of(cursor.row, stages), height(tableau), frame.rows)
@@ -48,10 +54,13 @@ pub fn draw(
     for column in 0..row {
       cell = Cell { row, column }
       style = if involved.has(cell) { Style { color, underline: true } } else { Style {} }
-      put_number(edit frame, origin + ends[column], line, cell_text(tableau, marks, cell), Style {
-        ..style,
-        reverse: cell == cursor,
-      })
+      put_number(
+        edit frame,
+        origin + ends[column],
+        line,
+        cell_text(tableau, notation, marks, cell),
+        Style { ..style, reverse: cell == cursor },
+      )
     }
   }
 
@@ -62,8 +71,9 @@ pub fn draw(
   if left + room < width { frame.put(last_column, frame.rows / 2, "→", margin) }
 }
 
-fn cell_text(tableau: Tableau, marks: Set<Cell>, cell: Cell) -> Text {
-  if marks.has(cell) { "{tableau.at(cell)}?" } else { "{tableau.at(cell)}" }
+fn cell_text(tableau: Tableau, notation: Notation, marks: Set<Cell>, cell: Cell) -> Text {
+  number = notation.write(tableau.at(cell))
+  if marks.has(cell) { "{number}?" } else { number }
 }
 
 // Draws a number that ends just before this column. Part of a fraction would read as another
@@ -89,16 +99,21 @@ fn line_of(row: Size, stages: Size) -> Int {
 }
 
 // Returns the position just after each column's widest fraction.
-fn column_ends(tableau: Tableau, marks: Set<Cell>, rule_column: Int) -> List<Int> {
-  var ends = List<Int>(), end = rule_column
+fn column_ends(
+  tableau: Tableau,
+  notation: Notation,
+  marks: Set<Cell>,
+  rule_column: Int,
+) -> List<Int> {
+  var ends = List<Int>(), start = rule_column + 2
   for column in 0..tableau.stages() {
     var widest = 3
     for row in column + 1..=tableau.stages() {
-      widest = max(widest, cell_text(tableau, marks, Cell { row, column }).size)
+      widest = max(widest, cell_text(tableau, notation, marks, Cell { row, column }).size)
     }
 
-    end += gap + widest
-    ends.push(end)
+    ends.push(start + widest)
+    start += widest + gap(notation)
   }
 
   ends

@@ -80,7 +80,7 @@ pub fn decode(contents: [u8]) -> Tableau {
 fn results_of(analysis: Analysis) -> Results {
   Analysis { tableau, verdict, stability, measurements } = analysis
   Results {
-    c: List.filled_by(tableau.stages(), stage => tableau.node_text(stage)),
+    c: List.filled_by(tableau.stages(), stage => tableau.node_text(stage, :fractions)),
     order: verdict.order,
     next_order_undecided: verdict.is_undecided(),
     conditions: verdict.conditions.map(condition => condition_result(tableau, condition)),

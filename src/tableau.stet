@@ -1,6 +1,7 @@
 // The Butcher tableau of an explicit Runge-Kutta method.
 import ./exact { Exact, same, sum, whole }
 import ./fraction { Fraction, Overflow, fits, same_sum }
+import ./notation { Notation }
 
 // Each stage has a row of a, with a cell for each earlier stage, so the first row is empty. The
 // weights b have a cell for every stage, which makes them the last row of the same triangle.
@@ -68,8 +69,8 @@ fn Tableau.node(self, stage: Size) -> Fraction {
   total
 }
 
-pub fn Tableau.node_text(self, stage: Size) -> Text {
-  "{@node(stage)}" catch Overflow {} { "overflow" }
+pub fn Tableau.node_text(self, stage: Size, notation: Notation) -> Text {
+  notation.write(@node(stage)) catch Overflow {} { "overflow" }
 }
 
 pub fn Tableau.with_cell(self, cell: Cell, value: Fraction) -> Tableau {

@@ -86,7 +86,15 @@ fn grid(app: App, max_rows: Size) {
   color = conditions_view.color_of(condition.outcome)
   ui.canvas(
     height: :fixed(min(grid_view.height(tableau), max_rows)),
-    (edit frame) => grid_view.draw(edit frame, tableau, app.cursor, app.marks, involved, color),
+    (edit frame) => grid_view.draw(
+      edit frame,
+      tableau,
+      app.notation,
+      app.cursor,
+      app.marks,
+      involved,
+      color,
+    ),
   )
 }
 
@@ -103,7 +111,14 @@ fn page_titles(edit app: App) {
     ui.canvas(height: :fixed(1), (edit frame) => {
       frame.put(0, 0, "─".repeat(frame.columns), Style { dim: true })
       help = page_help(app.page)
-      frame.put(max(frame.columns - help.size - 1, 1), 0, help, Style { dim: true })
+      start = max(frame.columns - help.size - 1, 1)
+      frame.put(start, 0, help, Style { dim: true })
+
+      // This mustn't show behind the dialog for quitting, where d discards the changes.
+      switch = " d {app.notation.other().name} "
+      if app.mode is :browsing and switch.size < start {
+        frame.put(start - switch.size, 0, switch, Style { dim: true })
+      }
     })
   })
 }
@@ -149,6 +164,7 @@ fn editing_keys(edit app: App) {
   if ui.is_pressed(:char('=')) { app.mode = :choosing_order }
   if ui.is_pressed(:tab) { app.turn_page(1) }
   if ui.is_pressed(:tab, mods: :shift) { app.turn_page(-1) }
+  if ui.is_pressed(:char('d')) { app.switch_notation() }
   if ui.is_pressed(:char('a')) { app.add_stage() }
   if ui.is_pressed(:char('x')) { app.remove_stage() }
   if ui.is_pressed(:char('u')) { app.undo() }

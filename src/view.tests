@@ -552,6 +552,63 @@ test "a long list of kept cells ends in a count, and can be read whole on any pa
   )
 }
 
+test "d switches the table to decimals and back, on any page" {
+  var editor = after(:classic, "s" + "\t".repeat(each(3..6)))
+  fractions = editor.frame.text()
+  editor.press("d")
+  expect editor.frame.text().lines()[1..7].map(line => line.trim_end()) == [
+    "   0 │",
+    " 0.5 │       0.5",
+    " 0.5 │         0       0.5",
+    "   1 │         0         0         1",
+    " ────┼─────────────────────────────────────────",
+    "     │ ~0.166667 ~0.333333 ~0.333333 ~0.166667",
+  ]
+  expect editor.shows("Order 4") and not editor.shows("unsaved")
+  editor.press("u")
+  expect editor.shows("nothing to undo") and editor.shows("│ ~0.166667")
+  editor.press("d")
+  expect editor.frame.text() == fractions
+}
+
+test "every page shows the d key beside the others" {
+  (turns, keys) = each((0, "j/k select n next failure ─"), (1, "i/o zoom in/out f fit ─"), (2, "─"))
+  (switch, key) = each(("", "d decimals"), ("d", "d fractions"))
+  editor = after(:classic, "\t".repeat(turns) + switch)
+  expect editor.shows("Conditions ─ Stability ─ Errors ─") and editor.shows("─ {key} {keys}")
+  expect editor.shows("Space marks, = solves. Arrows move. Type a fraction to change it.")
+  expect editor.shows("Tab page m methods a/x add/remove stage u/r undo/redo s save q quit")
+}
+
+test "d switches, and is offered, only while browsing" {
+  editor = after(:classic, each("7", "m", "=", "7\rq") + each("", "d"))
+  expect editor.app.notation is :fractions and not editor.shows("d decimals")
+}
+
+test "in decimals, the cursor's line, Enter and the file keep their fractions" {
+  var editor = after(:classic, "dm" + down.repeat(Int(Method.dormand_prince)) + "\r")
+  editor.press(down.repeat(3) + right.repeat(2))
+  expect editor.shows("~0.888889 │ ~2.9526 ~-11.5958 ~9.82289 ~-0.290809 ")
+  expect editor.shows("a53 = 64448/6561 ")
+  editor.press("\r")
+  expect editor.shows("a53 = 64448/6561 Enter accept")
+  editor.press("\rs")
+  expect editor.shows("Order 5") and saved_tableau() == Method.dormand_prince.tableau()
+  first = copy Fs.files["method.json"]
+  editor.press("ds")
+  expect editor.shows("Saved the method") and Fs.files["method.json"] == first
+}
+
+test "a typed cell is shown as a decimal" {
+  (typed, shown) = each(
+    ("1/512", "~0.00195313"),
+    ("-1/1024", "~-0.000976563"),
+    ("2500000", "2.5e+06"),
+    ("1/9223372036854775807", "~1.0842e-19"),
+  )
+  expect after(:classic, "d{typed}\r").shows(" {shown} │ {shown} ")
+}
+
 table Keys    | typed: Str {
   go_up       | up
   go_down     | down
