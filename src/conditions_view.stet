@@ -4,6 +4,7 @@ import extra/tui { Run, Style }
 import ./analysis { Analysis }
 import ./conditions { Condition, Outcome, Verdict }
 import ./explain
+import ./notation { Notation }
 import ./tableau { Tableau }
 import ./trees { Tree }
 
@@ -41,9 +42,15 @@ table mark_of(outcome: Outcome) -> Str {
   :overflow   => "!"
 }
 
+// The longest required decimal is ~0.00833333, and two spaces follow it.
+table required_width(notation: Notation) -> Size {
+  :fractions => 10
+  :decimals  => 13
+}
+
 // Returns the position of the selected condition, which the list's own keys and the mouse change,
 // and how many parts its cells are shown in. A part is as many lines as the page has room for.
-pub fn show(analysis: Analysis, selected: Size, part: Size) -> (Size, Size) {
+pub fn show(analysis: Analysis, notation: Notation, selected: Size, part: Size) -> (Size, Size) {
   listed = analysis.verdict.conditions
   var now_selected = selected, parts = 1
   ui.with_size((columns, rows) => ui.row(height: :fill, gap: 1, padding: (1, 0), () => {
@@ -51,10 +58,11 @@ pub fn show(analysis: Analysis, selected: Size, part: Size) -> (Size, Size) {
     has_tree = columns >= columns_for_tree
     width = max(columns - 3 - if has_tree { tree_width + 1 } else { 0 }, 1)
     ui.column(width: :fill, () => {
-      ui.label("  order  {"condition".pad_end(21)}required  actual", style: muted)
+      required = "required".pad_end(required_width(notation))
+      ui.label("  order  {"condition".pad_end(21)}{required}actual", style: muted)
       now_selected = ui.list("conditions", listed.size, selected, takes_focus: false, position => {
         condition = listed[position]
-        values = value_runs(condition)
+        values = value_runs(condition, notation)
         ui.styled_text(values, width: :fixed(width))
         if condition.outcome is not :holds {
           lines = cell_lines(analysis.tableau, condition.tree, width - cells_column)
@@ -72,19 +80,20 @@ pub fn show(analysis: Analysis, selected: Size, part: Size) -> (Size, Size) {
 }
 
 // These are wrapped if they don't fit, since part of a fraction would mislead.
-fn value_runs(condition: Condition) -> List<Run> {
+fn value_runs(condition: Condition, notation: Notation) -> List<Run> {
   Condition { tree, required, outcome } = condition
   actual: Text = match outcome {
-    :holds => "{required}"
-    :differs(value) => "{value}"
+    :holds => notation.write(required)
+    :differs(value) => notation.write(value)
     :overflow => "overflow, so not checked"
   }
 
   color = Style { color: color_of(outcome) }
   formula = explain.formula(tree).pad_end(21)
+  required_text = notation.write(required).pad_end(required_width(notation))
   [
     Run { text: mark_of(outcome), style: color },
-    Run { text: "   {tree.order()}    {formula}{"{required}".pad_end(10)}" },
+    Run { text: "   {tree.order()}    {formula}{required_text}" },
     Run { text: actual, style: color },
   ]
 }

@@ -48,6 +48,17 @@ test "a saved method is there at the next start" {
   expect main() == 0 and Stdout.out.contains("17/19")
 }
 
+test "it starts in fractions, even if it was saved and left in decimals" {
+  run_as_written()
+  Stdin.after(1s, "d")
+  Stdin.after(2s, "sq")
+  expect main() == 0 and Stdout.out.contains("~0.166667")
+
+  Stdout.out.clear()
+  Stdin.after(1s, "q")
+  expect main() == 0 and Stdout.out.contains("1/6") and not Stdout.out.contains("0.166667")
+}
+
 test "a file that isn't a method is left alone" {
   run_as_written()
   Fs.files["method.json"] = copy "shopping list".bytes

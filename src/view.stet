@@ -130,7 +130,7 @@ table page_help(page: Page) -> Str {
 }
 
 fn conditions_page(edit app: App) {
-  (selected, parts) = conditions_view.show(app.analysis, app.selected, app.part)
+  (selected, parts) = conditions_view.show(app.analysis, app.notation, app.selected, app.part)
   app.select(selected)
   if app.mode is not :browsing { return }
   if ui.is_pressed(:char('j')) and not app.turn_part(1, parts) { app.select(selected + 1) }

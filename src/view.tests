@@ -179,18 +179,18 @@ fn read_every_failure(edit editor: Editor) {
         editor.press("j")
         continue
       }
-      :differs(value) => "{value}"
+      :differs(value) => editor.app.notation.write(value)
       :overflow => "overflow, so not checked"
     }
 
-    read = editor.read_cells("{condition.required} {actual}")
+    read = editor.read_cells("{editor.app.notation.write(condition.required)} {actual}")
     expect read == explain.cell_names(tableau, condition.tree)
   }
 }
 
 test "every failed condition can be read in full, however long its value" {
   var editor = open(Method.dormand_prince.tableau(), (each(60, 80), 24))
-  editor.press("1/10007\r")
+  editor.press("1/10007\r" + each("", "d"))
   read_every_failure(edit editor)
 }
 
@@ -607,6 +607,57 @@ test "a typed cell is shown as a decimal" {
     ("1/9223372036854775807", "~1.0842e-19"),
   )
   expect after(:classic, "d{typed}\r").shows(" {shown} │ {shown} ")
+}
+
+test "the conditions' values switch too, and stay under their headings" {
+  var editor = after(:classic, "sd")
+  expect editor.shows("✓ 3 Σ bi ci² ~0.333333 ~0.333333 ")
+  expect editor.shows("✗ 5 Σ bi ci⁴ 0.2 ~0.208333 ")
+  editor.press("j".repeat(16))
+  expect editor.frame.text().contains("\n   order  condition            required     actual ")
+  expect editor.frame.text().contains("\n ✗   5    Σ bi aij ajk akl cl  ~0.00833333  0 ")
+  editor.press("d")
+  expect editor.shows("Σ bi aij ajk akl cl 1/120 0 ")
+}
+
+test "a condition that fails by less than six digits show still fails" {
+  editor = after(:euler, "d1.0000001\r")
+  expect editor.shows("No order") and editor.shows("✗ 1 Σ bi 1 ~1 ")
+}
+
+test "a narrow page doesn't part a decimal from its ~ or its exponent" {
+  var editor = open(written(["-1/30000"]), (each(16..60), 24))
+  editor.press("d")
+  expect editor.frame.text().count("~-3.33333e-05") == 2
+}
+
+test "marks, solving, undo and redo work across a switch" {
+  var editor = after(:classic, "d1/3\r")
+  expect editor.shows("Σ bi ci 0.5 ~0.444444 ")
+  editor.press(down.repeat(2) + "    ")
+  expect editor.shows("│ ~0.166667? ")
+  editor.press("=4")
+  expect editor.shows("One condition in the conflict is Σ bi ci³ = 1/4.")
+  editor.press("=3")
+  expect editor.shows("│ 0.1? 0.3? 0.4? 0.2? ")
+  editor.press("udr")
+  expect editor.shows("│ 1/10? 3/10? 2/5? 1/5? ")
+}
+
+// Returns the lines below the titles of the pages.
+fn Editor.page_lines(self) -> List<Text> {
+  @frame.text().lines()[grid_view.height(@app.analysis.tableau) + 2..].map(line => "{line}")
+}
+
+test "in decimals, an overflow and the other pages read as before" {
+  var editor = open(written(["0", "9000000000000000000 9000000000000000000", "0 0 1"]))
+  turns = each(1, 2)
+  editor.press("\t".repeat(turns))
+  before = editor.page_lines()
+  editor.press("d")
+  expect editor.shows("overflow │ 9e+18 9e+18 ") and editor.page_lines() == before
+  editor.press("\t".repeat(3 - turns))
+  expect editor.shows("! 2 Σ bi ci 0.5 overflow, so not checked")
 }
 
 table Keys    | typed: Str {
