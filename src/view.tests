@@ -660,6 +660,23 @@ test "in decimals, an overflow and the other pages read as before" {
   expect editor.shows("! 2 Σ bi ci 0.5 overflow, so not checked")
 }
 
+// Returns the words on the screen that have a point before a digit.
+fn Editor.decimals_shown(self) -> List<Text> {
+  var text = @frame.text()
+  for border in "│─╭╮╰╯".chars { text = text.replace("{border}", " ") }
+  words = text.words().map(word => "{word}")
+  words.filter(word => (word.cut('.').1 else "").get(0) is some('0'..='9'))
+}
+
+test "a dialog doesn't cut a decimal into another number" {
+  var editor = open(Method.dormand_prince.tableau(), (each(80, 100, 120), each(16, 24)))
+  editor.press("d1/7\r")
+  whole = editor.decimals_shown()
+  editor.press(each("m", "=", "q"))
+  expect whole.has("~-0.273531")
+  expect editor.decimals_shown().filter(number => not whole.has(number)) == []
+}
+
 table Keys    | typed: Str {
   go_up       | up
   go_down     | down
