@@ -702,6 +702,7 @@ table Keys    | typed: Str {
   save        | "s"
   mark        | " "
   solve       | "=2"
+  switch      | "d"
 }
 
 // A panic in the view would fail this too, since a Session doesn't recover from one.
@@ -721,4 +722,22 @@ test "after any keys, on any screen, the results are those of the table" (
       expect Fs.files["method.json"] == saved.encode(shown)
     }
   }
+}
+
+// Returns the table, its order, the marks and the file after each step.
+fn work_done(steps: [Keys], keeps_switching: Bool) -> List<(Tableau, Int, Text, List<u8>?)> {
+  Fs.files.clear()
+  var editor = open(Method.kutta.tableau())
+  steps.map(step => {
+    if keeps_switching and editor.app.mode is :browsing { editor.press("d") }
+    editor.press(step.typed)
+    shown = editor.app.analysis
+    file: List<u8>? = Fs.files.get("method.json")
+    (shown.tableau, shown.verdict.order, editor.marked(), file)
+  })
+}
+
+test "any keys do the same work with switches between them" (steps: [Keys; 10]) {
+  set_time_limit(120s)
+  expect work_done(steps, keeps_switching: true) == work_done(steps, keeps_switching: false)
 }

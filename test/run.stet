@@ -80,6 +80,8 @@ fn main() {
     ("\x1b[B", "a31 ="),
     ("1/7\r", "a32 ="),
     ("nn", "overflow"),
+    ("d", "~0.142857"),
+    ("d", "1/7"),
     ("\t", "stays bounded"),
     ("\t", "observed order"),
     ("s", "Saved the method"),
