@@ -134,7 +134,13 @@ pub fn App.zoom_by(edit self, steps: Int) { @zoom = (@zoom + steps).clamp(-max_z
 
 pub fn App.reset_zoom(edit self) { @zoom = 0 }
 
-pub fn App.switch_notation(edit self) { @notation = @notation.other() }
+pub fn App.switch_notation(edit self) {
+  // Nothing else changes: not the table, its order, the marks, undo, redo or what counts as saved.
+  claim identical(self, App { ..old self, notation: @notation })
+  claim @notation != old @notation
+
+  @notation = @notation.other()
+}
 
 pub fn App.start_typing(edit self, take text: Text) {
   @draft = text

@@ -17,6 +17,17 @@ pub spec fn raised(x: Exact, power: Int) -> Exact {
   Exact { top: x.top.power(power), bottom: x.bottom.power(power) }
 }
 
+pub spec fn size_of(x: Exact) -> Exact { Exact { top: max(x.top, -x.top), bottom: x.bottom } }
+
+// Returns x / 10^exponent. The exponent may be negative.
+pub spec fn over_ten_to(x: Exact, exponent: Int) -> Exact {
+  if exponent < 0 {
+    Exact { top: x.top * 10.power(-exponent), bottom: x.bottom }
+  } else {
+    Exact { top: x.top, bottom: x.bottom * 10.power(exponent) }
+  }
+}
+
 pub spec fn same(x: Exact, y: Exact) -> Bool {
   x.bottom > 0 and y.bottom > 0 and x.top * y.bottom == y.top * x.bottom
 }
