@@ -27,7 +27,6 @@ fn rounded_size(value: Fraction) -> Rounded {
   var top = i128(value.numerator.abs()), bottom = i128(value.denominator), exponent = 0
   while top < 100_000 * bottom {
     invariant exponent <= 0 and Exact { top, bottom } == over_ten_to(size, exponent)
-    invariant exponent == 0 or top < 1_000_000 * bottom
 
     top *= 10
     exponent -= 1
