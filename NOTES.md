@@ -92,3 +92,5 @@
 - Zeros at the end of the part after the point are dropped, and so is a point with nothing after it.
 - If the rounded number isn't 0, and its size is below 0.0001 or is 1,000,000 or more, it has one
   digit before the point and a signed two-digit exponent, as in `2.5e+06`.
+- In decimals, the table's columns are one space apart, so that Dormand-Prince fits in 80 columns.
+  A dialog is as wide as the screen, so that it can't cover part of a number, such as its `~`.

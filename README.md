@@ -21,6 +21,7 @@ for 80 by 24 or more.
 | Delete, Backspace | Set the cell to 0. |
 | Space | Marks or unmarks the cell as an unknown, and moves on. A marked cell ends in `?`. Esc clears all the marks. |
 | `=`, then `1` to `5` | Solves the marked cells for that order. |
+| `d` | Switches the table and the conditions between fractions and decimals of six significant digits. A decimal that rounding changed begins with `~`. The cursor's line keeps its fraction. |
 | `a`, `x` | Add a stage, and remove the last one. |
 | `m` | Loads a well-known method, from Euler to Dormand-Prince. |
 | `u`, `r` | Undo and redo. |
@@ -73,6 +74,13 @@ that it can't panic.
 - It's called impossible only if no fractions in the marked cells, however large, satisfy the
   conditions up to that order with the kept nodes. src/trial.stet defines that.
 
+**Decimals**
+- A decimal's digits and exponent are the exact value's size rounded to six significant digits, with a
+  tie going away from zero. Unless they're exactly that size, its text begins with `~`. Writing them
+  out, with the sign, is only tested.
+- The command that switches changes nothing else in the editor: not the table, its order, the marks,
+  undo, redo, or what counts as saved. That `d` runs just that command is only tested.
+
 **Results and saving**
 - The verdict, the stability and the measured errors that are kept with a table are that table's.
 - A save writes the encoding of the table that it's given, with those results, and work counts as
@@ -96,6 +104,9 @@ that it can't panic.
   cells, conflict or overflow. It's compared with a slow model of those steps, up to six stages. The
   proofs alone would allow a solver that never found one.
 - The marks, solving's messages, and that thirteen marked stages take two seconds at most.
+- A decimal's text: its sign, point and exponent, and that an exact one has no `~`. It's read back and
+  compared with a slow model. Also that no dialog covers part of a decimal, and that the saved file
+  is the same with or without switching.
 - The conditions' formulas, and when an order is called undecided.
 - That the cells listed for a condition are just those that can change its sum, up to seven stages.
 - That a number in the table is drawn whole or not at all, that each failed condition can be read in
