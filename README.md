@@ -44,47 +44,52 @@ step sizes and the measured errors. Only `a` and `b` are read back, so you can w
 
 ## What's proved
 These hold for every table, against fractions that have no size limit. They're about the values that
-are worked out, and stop before those become text or pictures. None says that the work ends, or
-that it can't panic.
+are worked out. Reading what you type, what each key runs, and turning values into the screen or the
+file are only tested. No proof says that the work ends, or that it can't panic.
 
 **Orders**
 - There's exactly one condition for each rooted tree of up to five nodes, and no other. Each requires
   one over its tree's density. Trees and densities are defined for this in src/shapes.stet.
 - An order is awarded only if the condition of every rooted tree up to that size holds exactly.
-- A condition that's found to hold does, and one that's found to fail does, with that actual value.
+- A condition that's said to hold does hold. One that's said to fail does fail, and its actual value
+  is right.
 - An order of five or less is withheld only if one of the conditions up to it failed or overflowed.
 - Each node c is the sum of its row, unless it overflows.
 
 **Overflow**
 - A condition that overflowed is never counted toward an order.
-- A condition or a node overflows if, and only if, one of its products or running totals can't be
-  written with a numerator and a denominator within 2^63 - 1. Sums are taken from left to right.
+- A condition or a node overflows if, and only if, a product or a running total on the way to it needs
+  a numerator or a denominator beyond 2^63 - 1. Sums are taken from left to right, and a stage counts
+  even if its weight is 0.
 
 **Stability**
 - At every fraction z, R(z) is what one step of the method multiplies y by, when it's run stage by
   stage as in src/one_step.stet.
-- At every fraction h in a listed range, one step of y' = -y multiplies y by at most 1 in size. The
-  range's ends are the decimals that are shown. The search for ranges isn't proved: an exact check,
-  which is, decides what's listed. What the search may leave out is only tested.
+- At every fraction h in a listed range, with its ends as they're rounded, one step of y' = -y
+  multiplies y by at most 1 in size. Finding the ranges is only tested, and a very narrow one may be
+  left out.
 
 **Solving**
-- Solving either leaves the table, undo and redo as they were, or makes one change to a table that's
-  awarded at least the order that was asked for, with every unmarked cell and kept node as it was. The
-  order and the nodes rest on a check of the answer, which is listed below.
-- It's called impossible only if no fractions in the marked cells, however large, satisfy the
-  conditions up to that order with the kept nodes. src/trial.stet defines that.
+- Solving either leaves the table, undo and redo as they were, or makes one change. The new table has
+  at least the order that you asked for, and every unmarked cell and kept node is as it was. The order
+  and the nodes are checked on every call, as the next section says.
+- Solving says "impossible" only if no fractions in the marked cells, however large, give that order
+  with the kept nodes. src/trial.stet defines that.
 
 **Decimals**
-- A decimal's digits and exponent are the exact value's size rounded to six significant digits, with a
-  tie going away from zero. Unless they're exactly that size, its text begins with `~`. Writing them
-  out, with the sign, is only tested.
-- The command that switches changes nothing else in the editor: not the table, its order, the marks,
-  undo, redo, or what counts as saved. That `d` runs just that command is only tested.
+- A value's size is rounded correctly to six significant digits, with a tie going away from zero. If
+  rounding changed it, its decimal begins with `~`. Writing the digits out, with the sign, point and
+  exponent, is only tested.
+- Switching between fractions and decimals changes nothing else: not the table, its order, the marks,
+  undo, redo, or what counts as saved.
 
 **Results and saving**
-- The verdict, the stability and the measured errors that are kept with a table are that table's.
-- A save writes the encoding of the table that it's given, with those results, and work counts as
-  saved only once the write has succeeded. Nothing else writes a file.
+- The order, the conditions, the stability and the measured errors are always those of the present
+  table, and never left over from an earlier one.
+- A save is made from the present table and its results. That table is recorded as the saved one only
+  once the write has succeeded. Using that record to say "unsaved", and to ask before you quit, is only
+  tested.
+- Nothing but a save writes a file.
 
 ## What's checked as it runs
 - The library's gcd of large integers isn't proved. So each division by one is checked to leave
@@ -109,7 +114,9 @@ that it can't panic.
   is the same with or without switching.
 - The conditions' formulas, and when an order is called undecided.
 - That the cells listed for a condition are just those that can change its sum, up to seven stages.
-- That a number in the table is drawn whole or not at all, that each failed condition can be read in
-  full, up to 40 stages, and that each stable range and all of R(z) can be.
+- That a number in the table is drawn whole or not at all, though in fractions a dialog can cover part
+  of one. Also that each failed condition can be read in full, up to 40 stages, and that each stable
+  range and all of R(z) can be.
 - Reading and writing fractions, the rest of the screen, and the keys.
-- That a saved method comes back exactly, and survives a crash or a full disk.
+- That the file holds the right table and results, that a saved method comes back exactly and survives
+  a crash or a full disk, and that saving asks before it overwrites someone else's change.
