@@ -25,6 +25,19 @@ test "Ctrl-C isn't a success" {
   expect main() == 130
 }
 
+test "Ctrl-C waits for an answer about unsaved work, however often it's pressed" {
+  run_as_written()
+  Fs.files["method.json"] = copy `{"a": [[], ["1/2"]], "b": ["0", "1"]}`.bytes
+  Stdin.after(1s, "1\r\x03\x03\x03")
+  Stdin.after(2s, "\x1bq\x03")
+  Stdin.after(3s, "s")
+  expect main() == 0 and Stdout.out.contains("Save your changes?")
+  expect saved.decode(Fs.files["method.json"]) == methods.written(["1", "0 1"])
+
+  Stdin.after(1s, "\x03")
+  expect main() == 130
+}
+
 test "the terminal is put back after SIGTERM" {
   run_as_written()  // If the signal were lost, the program would rightly keep running.
   Signals.after(1s, :term)
