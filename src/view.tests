@@ -1,4 +1,5 @@
 // A Session runs the view with no terminal.
+import sim
 import system { FakeDisk }
 import extra/tui { Frame }
 import ./analysis { Analysis }
@@ -740,4 +741,33 @@ fn work_done(steps: [Keys], keeps_switching: Bool) -> List<(Tableau, Int, Text, 
 test "any keys do the same work with switches between them" (steps: [Keys; 10]) {
   set_time_limit(120s)
   expect work_done(steps, keeps_switching: true) == work_done(steps, keeps_switching: false)
+}
+
+// Leaves the editor in each of its modes, with or without changes, or with a save that has failed.
+const last_keys = ["", "7", "m", "=", "q", "s", "qs", "\x03"]
+
+test "after any keys, Ctrl-C ends the program only if no work would be lost" (
+  steps: [Keys; 4],
+  is_file_taken: Bool,
+  columns: u8,
+  rows: u8,
+) {
+  set_time_limit(120s)
+  var editor = open(Method.midpoint.tableau(), (columns / 2, rows / 8))
+  if is_file_taken {
+    Fs.files["method.json"] = copy `{"a": [[]], "b": ["5"]}`.bytes
+  }
+
+  editor.press(steps.map(step => step.typed).join("") + sim.one_of(last_keys))
+  if editor.session.has_quit() { return }
+
+  work = copy editor.app.analysis.tableau
+  has_saved = not editor.app.document.is_new()
+  is_safe = work == if has_saved { saved_tableau() } else { Method.midpoint.tableau() }
+  for presses in 1..=3 {
+    editor.press("\x03".repeat(presses))
+    expect editor.session.has_quit() == is_safe
+    if is_safe { return }
+    expect editor.app.mode is :confirming_quit and editor.app.analysis.tableau == work
+  }
 }
