@@ -20,6 +20,7 @@
 10. Switching between fractions and decimals never changes my table, my marks, undo or redo, the
     order that I'm awarded, or what's saved.
 11. In the table and the conditions, a decimal without `~` is exactly the value.
+12. Ctrl-C never loses my unsaved work.
 
 ## Other rules
 - The nodes c can't be edited, and there's no diagonal, so every method is explicit.
@@ -46,9 +47,10 @@
 - A measured error is the largest after any step from t = 0 to 2, with 10, 20, 40 and 80 steps. The
   observed order comes from the last two runs, is left out if either error is below 1e-13, and never
   affects the order that's awarded.
-- Nothing is saved until you ask. With unsaved changes, `q` and Ctrl-C ask first, but a second Ctrl-C
-  or a signal ends the program without saving. There's no recovery file, and no saving under another
-  name.
+- Nothing is saved until you ask. With unsaved changes, `q` and Ctrl-C ask first, and Ctrl-C does
+  nothing while that question is up. With none, Ctrl-C ends the program with exit code 130. It doesn't
+  cut a wait short. A value that's still being typed isn't a change until Enter accepts it.
+- A signal ends the program without saving. There's no recovery file, and no saving under another name.
 - A file that isn't a method, or has fields other than `a`, `b` and `results`, is refused at the
   start with exit code 1, and left alone.
 - If something else has changed the file since it was opened or saved, saving asks before it

@@ -45,10 +45,8 @@ pub fn show(edit app: App) {
 fn intercept(edit app: App, event: tui.Event) -> Bool {
   if event is :key(_, _) { app.notice = none }
 
-  // Ctrl-C asks about unsaved changes once, and then ends the program as usual.
-  asks = event is :key(:char('c'), :ctrl)
-    and app.has_unsaved_changes()
-    and app.mode is not :confirming_quit
+  // A Ctrl-C that's passed on ends the program, so none is while there are unsaved changes.
+  asks = event is :key(:char('c'), :ctrl) and app.has_unsaved_changes()
   if asks { app.mode = :confirming_quit }
   asks
 }

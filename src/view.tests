@@ -365,7 +365,9 @@ test "quitting asks first if there are unsaved changes" {
   expect not after(:midpoint, "1/3\r{key}{escape}d").session.has_quit()
   expect after(:midpoint, "1/3\rm\x03").shows("Save your changes?")
   expect after(:midpoint, "1/3\r{key}d").session.has_quit() and Fs.files.is_empty()
-  expect after(:midpoint, "1/3\r{key}\x03").session.has_quit() and Fs.files.is_empty()
+  asked_twice = after(:midpoint, "1/3\r{key}\x03")
+  expect not asked_twice.session.has_quit() and Fs.files.is_empty()
+  expect asked_twice.frame.text() == after(:midpoint, "1/3\r{key}").frame.text()
   expect after(:midpoint, "1/3\r{key}s").session.has_quit()
   expect saved_tableau() == written(["1/3", "0 1"])
 }

@@ -71,7 +71,8 @@ fn main() {
     ("=5", "Not found"),
     ("=4", "Overflow"),
     ("=2", "Solved for order 2"),
-    ("s", "Saved the method"),
+    ("=5\x03\x03\x03", "Save your changes?"),
+    ("\x1bs", "Saved the method"),
   ])
 
   io.save("method.json", large_method())
