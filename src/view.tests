@@ -628,6 +628,29 @@ test "a condition that fails by less than six digits show still fails" {
   expect editor.shows("No order") and editor.shows("✗ 1 Σ bi 1 ~1 ")
 }
 
+fn classic_in_decimals(weights: Str) -> Editor {
+  var editor = open(written(["1/2", "0 1/2", "0 0 1", weights]))
+  editor.press("d")
+  editor
+}
+
+test "a failed condition whose values round alike shows both as fractions" {
+  var editor = classic_in_decimals("0.1666667 0.3333333 0.3333333 0.1666667")
+  expect editor.shows("│ ~0.166667 ~0.333333 ~0.333333 ~0.166667 ")
+  expect editor.shows("✓ 2 Σ bi ci 0.5 0.5 ")
+  expect editor.frame.text()
+    .contains("\n ✗   3    Σ bi ci²             1/3          6666667/20000000 ")
+  expect editor.shows("✗ 4 Σ bi ci³ 1/4 10000001/40000000 ")
+  editor.press("j".repeat(8))
+  expect editor.shows("✗ 5 Σ bi ci⁴ 0.2 ~0.208333 ")
+}
+
+test "a difference in the sixth digit is enough to stay in decimals" {
+  editor = classic_in_decimals("0.166667 0.333333 0.333333 0.166667")
+  expect editor.shows("✗ 3 Σ bi ci² ~0.333333 ~0.333334 ")
+  expect editor.shows("✗ 3 Σ bi aij cj 1/6 666667/4000000 ")
+}
+
 test "a narrow page doesn't part a decimal from its ~ or its exponent" {
   var editor = open(written(["-1/30000"]), (each(16..60), 24))
   editor.press("d")
