@@ -1,8 +1,9 @@
 // A Session runs the view with no terminal.
-import sim
+import sim { Sim }
 import system { FakeDisk }
 import extra/tui { Frame }
 import ./analysis { Analysis }
+import ./decimals
 import ./document
 import ./helpers { filled_tableau, with_marks }
 import ./methods { Method, written }
@@ -649,6 +650,45 @@ test "a difference in the sixth digit is enough to stay in decimals" {
   editor = classic_in_decimals("0.166667 0.333333 0.333333 0.166667")
   expect editor.shows("✗ 3 Σ bi ci² ~0.333333 ~0.333334 ")
   expect editor.shows("✗ 3 Σ bi aij cj 1/6 666667/4000000 ")
+}
+
+// Returns the selected condition's required and actual values, as the screen has them.
+fn Editor.read_values(self) -> (Text, Text) {
+  tree = @app.selected_condition().tree
+  words = @listed_words()
+  name = "{tree.order()} {explain.formula(tree)}".words().map(word => "{word}")
+  for at in name.size..words.size - 1 {
+    is_value = words[at][0] is '~' | '0'..='9'
+    if is_value and words[at - name.size..at] == name { return (words[at], words[at + 1]) }
+  }
+
+  panic("{name} isn't in {words}")
+}
+
+test "however near a miss is, its values read as different numbers" (method: Method, places: u8) {
+  set_time_limit(120s)
+  tableau = method.tableau()
+  cell = tableau.nearest_cell(Sim.below(8), Sim.below(7))
+  nudge = fraction.parse("{sim.one_of([-5, -1, 1, 4])}/{10.pow(4 + places % 11)}")
+  var editor = open(tableau.with_cell(cell, tableau.at(cell).add(nudge)), (100, 30))
+  editor.press("d")
+  for condition in copy editor.app.analysis.verdict.conditions {
+    (required, actual) = editor.read_values()
+    rounded = decimals.text(condition.required)
+    if condition.outcome is :holds { expect required == rounded and actual == rounded }
+    if condition.outcome is :differs(value) {
+      expect required.trim_prefix("~") != actual.trim_prefix("~")
+      is_alike = rounded.replace("~", "") == decimals.text(value).replace("~", "")
+      expect (required, actual)
+        == if is_alike {
+          ("{condition.required}", "{value}")
+        } else {
+          (rounded, decimals.text(value))
+        }
+    }
+
+    editor.press("j")
+  }
 }
 
 test "a narrow page doesn't part a decimal from its ~ or its exponent" {
