@@ -1,9 +1,7 @@
 # Notes
 
 ## Open questions about the spec
-- In decimals, a condition can fail by less than six digits show. Its required and actual values then
-  read alike, as in `✗ … ~0.333333 ~0.333333`, and `d` shows how they differ. That follows the
-  ticket's rounding, and rule 4 is taken to allow it. Should such a line keep its fractions instead?
+None.
 
 ## Rules that must always hold
 1. I'm awarded an order only when every condition up to that order holds in exact fractions.
@@ -21,6 +19,7 @@
     order that I'm awarded, or what's saved.
 11. In the table and the conditions, a decimal without `~` is exactly the value.
 12. Ctrl-C never loses my unsaved work.
+13. A failed condition's required and actual values never read as the same number.
 
 ## Other rules
 - The nodes c can't be edited, and there's no diagonal, so every method is explicit.
@@ -89,6 +88,8 @@
   dialog for quitting `d` discards.
 - It applies to the table's cells and nodes, and to the conditions' required and actual values. The
   cursor's line, typing, the messages, the text of the other pages and the file keep their fractions.
+- If a failed condition's two values round to the same number, with or without `~`, its line shows
+  both as fractions, in full.
 - A decimal is the exact value rounded to six significant digits, with a tie going away from zero. If
   that changed the value, it begins with `~`, before any minus sign.
 - Zeros at the end of the part after the point are dropped, and so is a point with nothing after it.

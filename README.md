@@ -21,7 +21,7 @@ for 80 by 24 or more.
 | Delete, Backspace | Set the cell to 0. |
 | Space | Marks or unmarks the cell as an unknown, and moves on. A marked cell ends in `?`. Esc clears all the marks. |
 | `=`, then `1` to `5` | Solves the marked cells for that order. |
-| `d` | Switches the table and the conditions between fractions and decimals of six significant digits. A decimal that rounding changed begins with `~`. The cursor's line keeps its fraction. |
+| `d` | Switches the table and the conditions between fractions and decimals of six significant digits. A decimal that rounding changed begins with `~`. The cursor's line keeps its fraction, and so does a failed condition whose two values would round alike. |
 | `a`, `x` | Add a stage, and remove the last one. |
 | `m` | Loads a well-known method, from Euler to Dormand-Prince. |
 | `u`, `r` | Undo and redo. |

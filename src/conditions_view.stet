@@ -3,6 +3,7 @@ import extra/term_ui as ui
 import extra/tui { Run, Style }
 import ./analysis { Analysis }
 import ./conditions { Condition, Outcome, Verdict }
+import ./decimals
 import ./explain
 import ./notation { Notation }
 import ./tableau { Tableau }
@@ -82,15 +83,19 @@ pub fn show(analysis: Analysis, notation: Notation, selected: Size, part: Size) 
 // These are wrapped if they don't fit, since part of a fraction would mislead.
 fn value_runs(condition: Condition, notation: Notation) -> List<Run> {
   Condition { tree, required, outcome } = condition
+
+  // Decimals can't show a miss that's lost in their rounding.
+  is_near_miss = outcome is :differs(missed) and decimals.round_alike(required, missed)
+  used: Notation = if is_near_miss { :fractions } else { notation }
   actual: Text = match outcome {
-    :holds => notation.write(required)
-    :differs(value) => notation.write(value)
+    :holds => used.write(required)
+    :differs(value) => used.write(value)
     :overflow => "overflow, so not checked"
   }
 
   color = Style { color: color_of(outcome) }
   formula = explain.formula(tree).pad_end(21)
-  required_text = notation.write(required).pad_end(required_width(notation))
+  required_text = used.write(required).pad_end(required_width(notation))
   [
     Run { text: mark_of(outcome), style: color },
     Run { text: "   {tree.order()}    {formula}{required_text}" },

@@ -52,6 +52,11 @@ pub fn text(value: Fraction) -> Text {
   "{if size.is_exact { "" } else { "~" }}{sign}{size_text(size)}"
 }
 
+// Returns true if the two round to the same number, whether or not that changes either.
+pub fn round_alike(value: Fraction, other: Fraction) -> Bool {
+  text(value).trim_prefix("~") == text(other).trim_prefix("~")
+}
+
 fn size_text(size: Rounded) -> Text {
   after_first = "{size.digits}".size - 1
   power = size.exponent + after_first

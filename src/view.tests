@@ -626,7 +626,12 @@ test "the conditions' values switch too, and stay under their headings" {
 
 test "a condition that fails by less than six digits show still fails" {
   editor = after(:euler, "d1.0000001\r")
-  expect editor.shows("No order") and editor.shows("✗ 1 Σ bi 1 ~1 ")
+  expect editor.shows("No order") and editor.shows("✗ 1 Σ bi 1 10000001/10000000 ")
+  expect after(:euler, "d0.9999996\r").shows("✗ 1 Σ bi 1 2499999/2500000 ")
+  expect after(:euler, "d-1\r").shows("✗ 1 Σ bi 1 -1 ")
+
+  longest = "9223372036854775806/9223372036854775807"
+  expect after(:euler, "d{longest}\r").listed_words().has(longest)
 }
 
 fn classic_in_decimals(weights: Str) -> Editor {
