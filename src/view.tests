@@ -748,6 +748,34 @@ test "a dialog doesn't cut a decimal into another number" {
   expect editor.decimals_shown().filter(number => not whole.has(number)) == []
 }
 
+fn Editor.has_full_width_dialog(self) -> Bool {
+  @frame.text().lines().any(line => line.starts_with("╭") and line.ends_with("╮"))
+}
+
+test "a dialog doesn't cut a fraction into another number" {
+  var editor = after(:classic, "m" + down.repeat(Int(Method.dormand_prince)) + "\rm")
+  expect not editor.shows("6784") and not editor.shows("656") and editor.has_full_width_dialog()
+  editor.press(escape)
+  expect editor.shows(" -5103/18656 ") and editor.shows(" -2187/6784 ")
+
+  Fs.files["method.json"] = copy "something else".bytes
+  (keys, title) = each(("q", "Save your changes?"), (" =", "Solve for"), ("s", "Not saved"))
+  editor.press(keys)
+  expect editor.shows(title) and editor.has_full_width_dialog()
+}
+
+test "a dialog doesn't leave the end of a number that takes two lines" {
+  weights = "-1234567890123456789/9223372036854775807 0 0 0 0"
+  var editor = open(written(["1", "0 1", "0 0 1", "0 0 0 1", weights]))
+  editor.press("\td")
+  before = editor.frame.text()
+  expect editor.shows("R(z) = 1 - 1234567890123456789z/ ") and editor.shows(" 9223372036854775807 ")
+  editor.press("m")
+  expect not editor.shows("9223372036854775807")
+  editor.press(escape)
+  expect editor.frame.text() == before
+}
+
 table Keys    | typed: Str {
   go_up       | up
   go_down     | down
