@@ -776,6 +776,49 @@ test "a dialog doesn't leave the end of a number that takes two lines" {
   expect editor.frame.text() == before
 }
 
+// Returns the words of the table and the page that hold a number, each with its minus sign. The
+// plots' labels and the counts of parts are left out, since they depend on the screen's size.
+fn Editor.numbers_shown(self) -> List<Text> {
+  var lines = @frame.text().lines()[1..@frame.rows - 2].map(line => "{line}")
+  if @app.page is :stability {
+    text_width = (@frame.columns - 4) * 4 / 9
+    page_start = min(grid_view.height(@app.analysis.tableau), @frame.rows * 2 / 5) + 1
+    for edit line in lines[page_start..] {
+      line = line.char_list().last_items(text_width + 1).map(char => "{char}").join("")
+    }
+
+    // The step sizes' labels are the only line there that's just numbers, and starts with 0.
+    lines.retain(line => not line.starts_with("0  ") and not line.contains("Part "))
+  }
+
+  var text = lines.filter(line => not line.contains("from 1 to 5.")).join(" ")
+  for border in "│─╭╮╰╯←→↑↓┃".chars { text = text.replace("{border}", " ") }
+  signed = text.words().list().join(" ").replace(" - ", " -")
+  words = signed.words().filter(word => word[0] is not 'a' | 'b' and not word.ends_with(":"))
+  words.filter(word => word.bytes.any(byte => byte.is_digit())).map(word => "{word}")
+}
+
+test "any number that shows beside any dialog is whole" (stages: u8, page: Page) {
+  set_time_limit(120s)
+  cells = ["0", "1", "-5103/18656", "0.1234567891", "-1234567890123456789/9223372036854775807"]
+  tableau = filled_tableau(1 + stages % 4, (_, _) => sim.one_of(cells))
+  (keys, dialog) = ("7\r" + sim.one_of(["", "d"]), sim.one_of(["m", "=", "q", "s"]))
+  keys_to_page = keys + "\t".repeat(Int(page))
+
+  // This screen is so large that it cuts and wraps no number.
+  var roomy = open(tableau, (300, 50))
+  roomy.press(keys_to_page)
+  whole = roomy.numbers_shown()
+
+  // The errors aren't wrapped, so on a narrow screen it's the edge that would cut them.
+  narrowest = if page is :errors { 80 } else { 30 }
+  var editor = open(tableau, (narrowest + Sim.below(60), 14 + Sim.below(20)))
+  Fs.files["method.json"] = copy "something else".bytes
+  editor.press(keys_to_page + dialog)
+  expect editor.app.mode is not :browsing
+  expect editor.numbers_shown().filter(number => not whole.has(number)) == []
+}
+
 table Keys    | typed: Str {
   go_up       | up
   go_down     | down
