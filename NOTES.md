@@ -34,6 +34,7 @@ None.
 - There's no limit on the number of stages, and each edit holds up the screen until its stability is
   worked out. A table that doesn't fit on the screen scrolls, and a number that its edge would cut is
   drawn as `…`.
+- Every dialog is as wide as the screen, so that it can't cover part of a number.
 - A paste is taken only while a value is being typed or edited.
 - A line of cells that goes on ends in `↓`.
 - The stable step sizes are those of y' = -y, and include |R| = 1. For y' = -ky, divide them by k.
@@ -96,4 +97,3 @@ None.
 - If the rounded number isn't 0, and its size is below 0.0001 or is 1,000,000 or more, it has one
   digit before the point and a signed two-digit exponent, as in `2.5e+06`.
 - In decimals, the table's columns are one space apart, so that Dormand-Prince fits in 80 columns.
-  A dialog is as wide as the screen, so that it can't cover part of a number, such as its `~`.

@@ -218,14 +218,13 @@ fn key_help(app: App) -> Str {
   " Tab page  m methods  a/x add/remove stage  u/r undo/redo  s save  q quit"
 }
 
-// A decimal that's partly covered could lose its ~ and pass for an exact value. So in decimals, a
-// dialog covers whole lines.
-fn dialog_width(app: App, usual: Size = 50) -> ui.Length {
-  if app.notation is :decimals { :fill } else { :fixed(usual) }
+// A number that's partly covered would read as another, so every dialog covers whole lines.
+fn dialog(name: Str, title: Str, gap: Size, children: fn()) {
+  ui.dialog(name, title, width: :fill, gap: gap, children)
 }
 
 fn method_dialog(edit app: App, highlighted: Size) {
-  ui.dialog("methods", "Start from a well-known method", width: dialog_width(app, 40), () => {
+  dialog("methods", "Start from a well-known method", gap: 0, () => {
     count = Method.all.size
     chosen = ui.list(
       "methods",
@@ -247,7 +246,7 @@ fn method_dialog(edit app: App, highlighted: Size) {
 
 // This opens even with nothing marked, or the digit of a quick "=4" would start to replace a cell.
 fn order_dialog(edit app: App) {
-  ui.dialog("order", "Solve for the marked cells", width: dialog_width(app, 60), gap: 1, () => {
+  dialog("order", "Solve for the marked cells", gap: 1, () => {
     if app.marks.is_empty() {
       ui.text(solver_messages.nothing_marked, style: Style { bold: true })
     }
@@ -263,7 +262,7 @@ fn order_dialog(edit app: App) {
 }
 
 fn quit_dialog(edit app: App) {
-  ui.dialog("quit", "Save your changes?", width: dialog_width(app), gap: 1, () => {
+  dialog("quit", "Save your changes?", gap: 1, () => {
     ui.text("The table has changes that aren't in {app.document.name()}.")
     if ui.is_pressed(:char('s'), help: "save and quit") and app.save() { ui.quit() }
     if ui.is_pressed(:char('d'), help: "discard") { ui.quit() }
@@ -273,7 +272,7 @@ fn quit_dialog(edit app: App) {
 }
 
 fn overwrite_dialog(edit app: App) {
-  ui.dialog("overwrite", "Not saved", width: dialog_width(app), gap: 1, () => {
+  dialog("overwrite", "Not saved", gap: 1, () => {
     ui.text("Something else has changed {app.document.name()} since it was opened or saved here.")
     if ui.is_pressed(:char('y'), help: "overwrite it") { _ = app.save(overwrites: true) }
     if ui.is_pressed(:escape, help: "go back") { app.mode = :browsing }

@@ -754,7 +754,7 @@ fn Editor.has_full_width_dialog(self) -> Bool {
 
 test "a dialog doesn't cut a fraction into another number" {
   var editor = after(:classic, "m" + down.repeat(Int(Method.dormand_prince)) + "\rm")
-  expect not editor.shows("6784") and not editor.shows("656") and editor.has_full_width_dialog()
+  expect not editor.shows("784") and not editor.shows("8656") and editor.has_full_width_dialog()
   editor.press(escape)
   expect editor.shows(" -5103/18656 ") and editor.shows(" -2187/6784 ")
 
