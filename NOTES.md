@@ -34,7 +34,9 @@ None.
 - There's no limit on the number of stages, and each edit holds up the screen until its stability is
   worked out. A table that doesn't fit on the screen scrolls, and a number that its edge would cut is
   drawn as `…`.
-- Every dialog is as wide as the screen, so that it can't cover part of a number.
+- Every dialog is as wide as the screen, so that it can't cover part of a number. While one is up, a
+  number on the page that runs over two or more lines is drawn as `…`, and so is a term of R(z) whose
+  minus sign is on the line above.
 - A paste is taken only while a value is being typed or edited.
 - A line of cells that goes on ends in `↓`.
 - The stable step sizes are those of y' = -y, and include |R| = 1. For y' = -ky, divide them by k.

@@ -63,6 +63,8 @@ pub fn App.new(take document: Document) -> App {
 
 pub fn App.has_unsaved_changes(self) -> Bool { @analysis.tableau != @document.baseline }
 
+pub fn App.has_dialog(self) -> Bool { @mode is not :browsing | :typing }
+
 // Returns true if the method was saved.
 pub fn App.save(edit self, overwrites: Bool = false) -> Bool {
   claim if result { not @has_unsaved_changes() }

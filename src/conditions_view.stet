@@ -8,6 +8,7 @@ import ./explain
 import ./notation { Notation }
 import ./tableau { Tableau }
 import ./trees { Tree }
+import ./wrapping
 
 const muted = Style { dim: true }
 
@@ -51,7 +52,13 @@ table required_width(notation: Notation) -> Size {
 
 // Returns the position of the selected condition, which the list's own keys and the mouse change,
 // and how many parts its cells are shown in. A part is as many lines as the page has room for.
-pub fn show(analysis: Analysis, notation: Notation, selected: Size, part: Size) -> (Size, Size) {
+pub fn show(
+  analysis: Analysis,
+  notation: Notation,
+  selected: Size,
+  part: Size,
+  is_behind_dialog: Bool,
+) -> (Size, Size) {
   listed = analysis.verdict.conditions
   var now_selected = selected, parts = 1
   ui.with_size((columns, rows) => ui.row(height: :fill, gap: 1, padding: (1, 0), () => {
@@ -63,11 +70,11 @@ pub fn show(analysis: Analysis, notation: Notation, selected: Size, part: Size) 
       ui.label("  order  {"condition".pad_end(21)}{required}actual", style: muted)
       now_selected = ui.list("conditions", listed.size, selected, takes_focus: false, position => {
         condition = listed[position]
-        values = value_runs(condition, notation)
-        ui.styled_text(values, width: :fixed(width))
+        values = wrapping.wrap(value_runs(condition, notation), width, is_behind_dialog)
+        for line in values { ui.styled_text(line, width: :fixed(width)) }
         if condition.outcome is not :holds {
           lines = cell_lines(analysis.tableau, condition.tree, width - cells_column)
-          room = max(rows - 1 - tui.wrap(values, width).size, 1)
+          room = max(rows - 1 - values.size, 1)
           show_cells(lines, room, if position == selected { part } else { 0 })
           if position == selected { parts = lines.size.ceil_div(room) }
         }

@@ -3,16 +3,17 @@ import extra/term_ui as ui
 import extra/tui { Frame, Run, Style }
 import ./plot
 import ./stability { Stability, StepRange }
+import ./wrapping
 
 const muted = Style { dim: true }
 const gap = 2
 
 // Returns how many parts the text beside the plot is shown in.
-pub fn show(stability: Stability, zoom: Int, part: Size) -> Size {
+pub fn show(stability: Stability, zoom: Int, part: Size, is_behind_dialog: Bool) -> Size {
   var parts = 1
   ui.with_size((columns, rows) => ui.row(height: :fill, gap: gap, padding: (1, 0), () => {
     width = max((columns - 2 - gap) * 4 / 9, 1)
-    lines = text_lines(stability, zoom, width)
+    lines = text_lines(stability, zoom, width, is_behind_dialog)
 
     // If it takes more than one part, the last row says so.
     room = if lines.size <= rows { rows } else { max(rows - 1, 1) }
@@ -31,7 +32,12 @@ pub fn show(stability: Stability, zoom: Int, part: Size) -> Size {
 }
 
 // The stable step sizes come before R(z), which can be very long.
-fn text_lines(stability: Stability, zoom: Int, width: Size) -> List<List<Run>> {
+fn text_lines(
+  stability: Stability,
+  zoom: Int,
+  width: Size,
+  is_behind_dialog: Bool,
+) -> List<List<Run>> {
   ranges = [
     Run { text: "y' = -y stays bounded for\n" },
     Run { text: ranges_text(stability.ranges), style: Style { bold: true } },
@@ -44,7 +50,9 @@ fn text_lines(stability: Stability, zoom: Int, width: Size) -> List<List<Run>> {
     Run { text: "R(z) = {polynomial_text(stability)}" },
   ]
 
-  tui.wrap(ranges, width) + step_sizes.runs() + tui.wrap(explanation, width)
+  wrapping.wrap(ranges, width, is_behind_dialog)
+    + step_sizes.runs()
+    + wrapping.wrap(explanation, width, is_behind_dialog)
 }
 
 fn ranges_text(ranges: [StepRange]) -> Text {

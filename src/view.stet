@@ -128,7 +128,8 @@ table page_help(page: Page) -> Str {
 }
 
 fn conditions_page(edit app: App) {
-  (selected, parts) = conditions_view.show(app.analysis, app.notation, app.selected, app.part)
+  (selected, parts) =
+    conditions_view.show(app.analysis, app.notation, app.selected, app.part, app.has_dialog())
   app.select(selected)
   if app.mode is not :browsing { return }
   if ui.is_pressed(:char('j')) and not app.turn_part(1, parts) { app.select(selected + 1) }
@@ -137,7 +138,7 @@ fn conditions_page(edit app: App) {
 }
 
 fn stability_page(edit app: App) {
-  parts = stability_view.show(app.analysis.stability, app.zoom, app.part)
+  parts = stability_view.show(app.analysis.stability, app.zoom, app.part, app.has_dialog())
   if app.mode is not :browsing { return }
   if ui.is_pressed(:char('j')) { _ = app.turn_part(1, parts) }
   if ui.is_pressed(:char('k')) { _ = app.turn_part(-1, parts) }

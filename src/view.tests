@@ -779,19 +779,23 @@ test "a dialog doesn't leave the end of a number that takes two lines" {
 // Returns the words of the table and the page that hold a number, each with its minus sign. The
 // plots' labels and the counts of parts are left out, since they depend on the screen's size.
 fn Editor.numbers_shown(self) -> List<Text> {
-  var lines = @frame.text().lines()[1..@frame.rows - 2].map(line => "{line}")
+  // A line that starts with a border is the dialog's own.
+  var lines = @frame.text()
+    .lines()[1..@frame.rows - 2]
+    .map(line => if line.starts_with("│") { Text() } else { "{line}" })
   if @app.page is :stability {
     text_width = (@frame.columns - 4) * 4 / 9
     page_start = min(grid_view.height(@app.analysis.tableau), @frame.rows * 2 / 5) + 1
     for edit line in lines[page_start..] {
-      line = line.char_list().last_items(text_width + 1).map(char => "{char}").join("")
+      beside_plot = line.pad_end(@frame.columns).char_list()[@frame.columns - 1 - text_width..]
+      line = beside_plot.map(char => "{char}").join("")
     }
 
     // The step sizes' labels are the only line there that's just numbers, and starts with 0.
     lines.retain(line => not line.starts_with("0  ") and not line.contains("Part "))
   }
 
-  var text = lines.filter(line => not line.contains("from 1 to 5.")).join(" ")
+  var text = lines.join(" ")
   for border in "│─╭╮╰╯←→↑↓┃".chars { text = text.replace("{border}", " ") }
   signed = text.words().list().join(" ").replace(" - ", " -")
   words = signed.words().filter(word => word[0] is not 'a' | 'b' and not word.ends_with(":"))
