@@ -1,4 +1,5 @@
 // A Session runs the view with no terminal.
+import json
 import sim { Sim }
 import system { FakeDisk }
 import extra/tui { Frame }
@@ -220,6 +221,40 @@ test "an overflow is reported in the title and on its condition" {
   editor = open(written(["1/2", "-1 2", "4294967296 0 0", "1/6 2/3 1/6 0"]))
   expect editor.shows("Order 2 (overflow: order 3 is undecided)")
   expect editor.shows("! 3 Σ bi ci² 1/3 overflow, so not checked")
+}
+
+// Selects the condition with this formula, so that it's on the screen.
+fn Editor.go_to(edit self, formula: Str) {
+  while explain.formula(@app.selected_condition().tree) != formula { @press("j") }
+}
+
+test "a sum that needs more stages is 0, however long the cells are" {
+  var editor = open(written(["0.1234567891", each("0 1", "1 0")]))
+  expect editor.shows("Order 1 ") and editor.shows("! 3 Σ bi ci² 1/3 overflow, so not checked")
+  editor.go_to("Σ bi aij cj²")
+  expect editor.shows("✗ 4 Σ bi aij cj² 1/12 0 ")
+  editor.go_to("Σ bi ci² aij cj")
+  expect editor.shows("✗ 5 Σ bi ci² aij cj 1/10 0 ")
+}
+
+test "a long cell overflows only the conditions that list it, on the screen and in the file" {
+  a31 = each("0.1234567891", "0")
+  var editor = open(written(["1/2", "{a31} 1", "0 0 1"]))
+  editor.go_to("Σ bi aij cj²")
+  expect editor.listed_words().join(" ").contains("✗ 4 Σ bi aij cj² 1/12 1/4 cells: a21 a32 b3")
+  editor.go_to("Σ bi ci² aij cj")
+  expect editor.shows("Σ bi ci² aij cj 1/10 overflow") == (a31 != "0")
+
+  editor.press("s")
+  in_file = json.parse(Fs.files["method.json"]).at("results").at("conditions").item(6)
+  expect in_file.at("sum").text() == "Σ bi aij cj²" and in_file.at("actual").text() == "1/4"
+}
+
+test "a node that overflows doesn't overflow a sum that it isn't in" {
+  editor = open(written(["0", "9000000000000000000 9000000000000000000", "0 0 1"]))
+  expect editor.shows("✗ 3 Σ bi aij cj 1/6 0 ")
+  expect editor.shows("overflow │") and editor.shows("! 2 Σ bi ci 1/2 overflow, so not checked")
+  expect editor.shows("Order 1 (overflow: order 2 is undecided)")
 }
 
 test "n goes round the conditions that don't hold" {
