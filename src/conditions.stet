@@ -35,7 +35,8 @@ spec fn is_truthful(tableau: Tableau, condition: Condition) -> Bool {
   }
 }
 
-// An overflow is reported just when some sum or product along the way is too large in lowest terms.
+// An overflow is reported just when a sum or a product that the condition needs is too large in
+// lowest terms.
 spec fn reports_overflow(tableau: Tableau, condition: Condition) -> Bool {
   (condition.outcome is :overflow) == not weight_fits(tableau, condition.tree)
 }

@@ -1,4 +1,8 @@
+import sim { Sim }
+import ./explain
+import ./helpers { filled_tableau }
 import ./methods { Method, written }
+import ./tableau { Cell }
 
 fn outcomes(lines: [Str], order: Int) -> List<Text> {
   of_order = judge(written(lines)).conditions.filter(condition => condition.tree.order() == order)
@@ -49,4 +53,27 @@ test "an order is decided if one of its conditions fails, even though another ov
   expect outcomes(lines, 3) == ["overflow", "0"]
   verdict = judge(written(lines))
   expect verdict.order == 2 and not verdict.is_undecided()
+}
+
+// These overflow when they're added, squared, cubed, and raised to the fourth power.
+const long_cells = ["9223372036854775807", "0.1234567891", "-3000017", "1/70001"]
+
+test "a cell that isn't listed for a condition never changes its outcome" (stages: u8) {
+  tableau = filled_tableau(1 + stages % 6, (_, _) => if Sim.below(6) == 0 {
+    sim.one_of(long_cells)
+  } else {
+    "{Sim.below(4) - 1}/2"
+  })
+
+  for condition in judge(tableau).conditions {
+    listed = explain.cells_involved(condition.tree, tableau.stages())
+    for other in long_cells {
+      changed = filled_tableau(tableau.stages(), (row, column) => {
+        cell = Cell { row, column }
+        if listed.has(cell) { "{tableau.at(cell)}" } else { other }
+      })
+
+      expect check(changed, condition.tree).outcome == condition.outcome
+    }
+  }
 }

@@ -9,6 +9,14 @@ pub spec fn nodes(tree: Tree) -> Int {
   nodes(trunk) + nodes(branch)
 }
 
+// Returns the number of edges between the root and the farthest leaf.
+pub spec fn height(tree: Tree) -> Int {
+  claim result >= 0
+
+  :graft(trunk, branch) = tree else return 0
+  max(height(trunk), height(branch) + 1)
+}
+
 // Returns the product, over all its nodes, of the size of the subtree that starts there.
 pub spec fn gamma(tree: Tree) -> Int {
   claim result >= 1

@@ -3,7 +3,7 @@ part proofs/weights
 
 import ./exact { Exact, product, replace_in_product, replace_in_sum, same, sum, whole }
 import ./fraction { Fraction, fits, same_product, same_sum }
-import ./shapes { branch_at, branch_count, is_same_shape, without_branch }
+import ./shapes { branch_at, branch_count, height, is_same_shape, without_branch }
 import ./tableau { Tableau }
 import ./trees { Tree }
 
@@ -39,23 +39,27 @@ spec fn dot_fits(row: [Fraction], values: [Exact], count: Int) -> Bool {
   }
 }
 
-spec fn stage_weights_fit(tableau: Tableau, tree: Tree) -> Bool {
+// This is the sum that a row makes of the tree's weights at the stages before it. At a stage that's
+// below the tree's height, every term uses c1 or a cell on or above the diagonal, and so is 0 in
+// every table. Nothing there has to fit.
+spec fn sum_fits(tableau: Tableau, tree: Tree, row: Int) -> Bool {
+  require 0 <= row <= tableau.stages()
+
+  dot_fits(tableau.rows[row], exact_stage_weights(tableau, tree), row)
+    and every j in height(tree)..row { stage_weight_fits(tableau, tree, j) }
+}
+
+spec fn stage_weight_fits(tableau: Tableau, tree: Tree, i: Int) -> Bool {
+  require 0 <= i < tableau.stages()
+
   :graft(trunk, branch) = tree else return true
-  stage_weights_fit(tableau, trunk)
-    and stage_weights_fit(tableau, branch)
-    and every i in 0..tableau.stages() {
-      dot_fits(tableau.rows[i], exact_stage_weights(tableau, branch), i)
-        and fits(exact_stage_weights(tableau, tree)[i])
-    }
+  stage_weight_fits(tableau, trunk, i)
+    and sum_fits(tableau, branch, i)
+    and fits(exact_stage_weights(tableau, tree)[i])
 }
 
 pub spec fn weight_fits(tableau: Tableau, tree: Tree) -> Bool {
-  stage_weights_fit(tableau, tree)
-    and dot_fits(
-      tableau.rows[tableau.stages()],
-      exact_stage_weights(tableau, tree),
-      tableau.stages(),
-    )
+  sum_fits(tableau, tree, tableau.stages())
 }
 
 spec fn all_same(values: [Fraction], exact: [Exact]) -> Bool {
@@ -86,7 +90,8 @@ fn dot(row: [Fraction], values: [Fraction], exact: ProofOnly<List<Exact>>) -> Fr
 
 fn stage_weights(tableau: Tableau, tree: Tree) -> List<Fraction> {
   claim if succeeds { all_same(result, exact_stage_weights(tableau, tree)) }
-  claim succeeds == stage_weights_fit(tableau, tree)
+  claim succeeds
+    == every i in height(tree)..tableau.stages() { stage_weight_fits(tableau, tree, i) }
 
   :graft(trunk, branch) = tree else return List.filled(tableau.stages(), fraction.one)
   (own, below) = (stage_weights(tableau, trunk), stage_weights(tableau, branch))
