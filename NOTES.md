@@ -20,11 +20,14 @@ None.
 11. In the table and the conditions, a decimal without `~` is exactly the value.
 12. Ctrl-C never loses my unsaved work.
 13. A failed condition's required and actual values never read as the same number.
+14. A cell that isn't listed for a condition never changes its actual value, or whether it overflows.
 
 ## Other rules
 - The nodes c can't be edited, and there's no diagonal, so every method is explicit.
 - Arithmetic overflows when a sum or a product along the way, in lowest terms, has a numerator or a
-  denominator beyond 2^63 - 1.
+  denominator beyond 2^63 - 1. A term that uses c1, or a cell on or above the diagonal, is 0 in every
+  table, and nothing that only such terms need can overflow. Any other term can, even if a weight or a
+  cell in it happens to be 0.
 - A decimal is taken exactly, so 0.333 isn't 1/3. A value that doesn't fit is refused as an overflow,
   and so is one that has a number of more than 5,000 digits in it.
 - An overflow withholds an order even if the method has it. The order is called undecided unless

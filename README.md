@@ -59,8 +59,9 @@ file are only tested. No proof says that the work ends, or that it can't panic.
 **Overflow**
 - A condition that overflowed is never counted toward an order.
 - A condition or a node overflows if, and only if, a product or a running total on the way to it needs
-  a numerator or a denominator beyond 2^63 - 1. Sums are taken from left to right, and a stage counts
-  even if its weight is 0.
+  a numerator or a denominator beyond 2^63 - 1. Sums are taken from left to right. A term that's 0 in
+  every table, since it uses c1 or a cell on or above the diagonal, doesn't count. Any other does, even
+  if its weight is 0.
 
 **Stability**
 - At every fraction z, R(z) is what one step of the method multiplies y by, when it's run stage by
@@ -113,7 +114,8 @@ file are only tested. No proof says that the work ends, or that it can't panic.
   compared with a slow model. Also that no dialog covers part of a decimal, and that the saved file
   is the same with or without switching.
 - The conditions' formulas, and when an order is called undecided.
-- That the cells listed for a condition are just those that can change its sum, up to seven stages.
+- That the cells listed for a condition are just those that can change its sum, up to seven stages,
+  and that no other cell changes whether it overflows, up to six.
 - That a number in the table is drawn whole or not at all, though in fractions a dialog can cover part
   of one. Also that each failed condition can be read in full, up to 40 stages, and that each stable
   range and all of R(z) can be.

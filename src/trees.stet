@@ -1,5 +1,5 @@
 // Rooted trees, which index the order conditions.
-import ./shapes { gamma, gamma_below_root, nodes }
+import ./shapes { gamma, gamma_below_root, height, nodes }
 
 // `graft` hangs one more branch on the root of a smaller tree, the trunk.
 pub type Tree = leaf | graft(trunk: Tree, branch: Tree)
@@ -14,6 +14,8 @@ pub fn Tree.order(self) -> Int {
 
 // Returns the number of edges between the root and the farthest leaf.
 pub fn Tree.height(self) -> Size {
+  claim result == height(self)
+
   :graft(trunk, branch) = self else return 0
   max(trunk.height(), branch.height() + 1)
 }

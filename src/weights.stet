@@ -63,7 +63,7 @@ pub spec fn weight_fits(tableau: Tableau, tree: Tree) -> Bool {
 }
 
 spec fn all_same(values: [Fraction], exact: [Exact]) -> Bool {
-  values.size == exact.size and every i in 0..values.size { same(values[i].value(), exact[i]) }
+  values.size <= exact.size and every i in 0..values.size { same(values[i].value(), exact[i]) }
 }
 
 // `exact` is what the values stand for.
@@ -88,22 +88,35 @@ fn dot(row: [Fraction], values: [Fraction], exact: ProofOnly<List<Exact>>) -> Fr
   total
 }
 
-fn stage_weights(tableau: Tableau, tree: Tree) -> List<Fraction> {
-  claim if succeeds { all_same(result, exact_stage_weights(tableau, tree)) }
-  claim succeeds
-    == every i in height(tree)..tableau.stages() { stage_weight_fits(tableau, tree, i) }
+// Returns the tree's weights at the stages before `end`. Those before `first` aren't worked out,
+// so they can't overflow. They're left as 0, which is right if they're below the tree's height.
+fn stage_weights(tableau: Tableau, tree: Tree, first: Size, end: Size) -> List<Fraction> {
+  require end <= tableau.stages()
+  spec exact_weights = exact_stage_weights(tableau, tree)
+  claim if succeeds {
+    result.size == end and every i in 0..end {
+      if i >= first or i < height(tree) { same(result[i].value(), exact_weights[i]) }
+    }
+  }
 
-  :graft(trunk, branch) = tree else return List.filled(tableau.stages(), fraction.one)
-  (own, below) = (stage_weights(tableau, trunk), stage_weights(tableau, branch))
+  claim succeeds == every i in first..end { stage_weight_fits(tableau, tree, i) }
+
+  :graft(trunk, branch) = tree else return List.filled(end, fraction.one)
+  proof is_zero_below_height(tableau, tree)
+  var weights = List.filled(end, fraction.zero)
+  if first >= end { return weights }
+
+  // A row has no cell for its own stage, so the branch's weights are needed for one stage fewer.
+  own = stage_weights(tableau, trunk, first, end)
+  below = stage_weights(tableau, branch, branch.height(), end - 1)
   spec exact_own = exact_stage_weights(tableau, trunk)
   spec exact_below = exact_stage_weights(tableau, branch)
-  spec exact_weights = exact_stage_weights(tableau, tree)
-  var weights = List<Fraction>()
-  for i in 0..tableau.stages() {
-    invariant all_same(weights, exact_weights[..i])
-    invariant every done in 0..i {
-      dot_fits(tableau.rows[done], exact_below, done) and fits(exact_weights[done])
+  for i in first..end {
+    invariant weights.size == end and every done in 0..i {
+      if done >= first or done < height(tree) { same(weights[done].value(), exact_weights[done]) }
     }
+
+    invariant every done in first..i { stage_weight_fits(tableau, tree, done) }
 
     factor = dot(tableau.rows[i], below, proof_only(exact_below))
     proof same_product(
@@ -112,17 +125,17 @@ fn stage_weights(tableau: Tableau, tree: Tree) -> List<Fraction> {
       exact_own[i],
       branch_factor(tableau, branch, i),
     )
-    weights.push(own[i].multiply(factor))
+    weights[i] = own[i].multiply(factor)
   }
 
   weights
 }
 
-// Fails with Overflow if any sum or product along the way doesn't fit, and only then.
+// Fails with Overflow if a sum or a product that it needs doesn't fit, and only then.
 pub fn elementary_weight(tableau: Tableau, tree: Tree) -> Fraction {
   claim if succeeds { same(result.value(), exact_weight(tableau, tree)) }
   claim succeeds == weight_fits(tableau, tree)
 
-  weights = stage_weights(tableau, tree)
+  weights = stage_weights(tableau, tree, tree.height(), tableau.stages())
   dot(tableau.rows[tableau.stages()], weights, proof_only(exact_stage_weights(tableau, tree)))
 }

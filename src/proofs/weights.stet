@@ -1,4 +1,4 @@
-// Why a tree's weight doesn't depend on the order of its branches.
+// Why a tree's weight doesn't depend on the order of its branches, and is 0 at the first stages.
 part of weights
 
 pub proof fn shape_decides_weight(tableau: Tableau, x: Tree, y: Tree) {
@@ -77,4 +77,32 @@ proof fn replace_in_dot(row: [Fraction], xs: [Exact], ys: [Exact], count: Int) {
     exact_dot(row, ys, last),
     new_term,
   )
+}
+
+// Says that they're all numbers, and that those before `end` are 0.
+spec fn starts_with_zeros(values: [Exact], end: Int) -> Bool {
+  every i in 0..values.size { values[i].bottom > 0 and (i >= end or values[i].top == 0) }
+}
+
+proof fn is_zero_below_height(tableau: Tableau, tree: Tree) {
+  claim starts_with_zeros(exact_stage_weights(tableau, tree), height(tree))
+
+  :graft(trunk, branch) = tree else return
+  is_zero_below_height(tableau, trunk)
+  is_zero_below_height(tableau, branch)
+  prove every i in 0..tableau.stages() {
+    factor = branch_factor(tableau, branch, i)
+    factor.bottom > 0 and (i > height(branch) or factor.top == 0)
+  } by {
+    dot_of_zeros(tableau.rows[i], exact_stage_weights(tableau, branch), height(branch), i)
+  }
+}
+
+proof fn dot_of_zeros(row: [Fraction], values: [Exact], end: Int, count: Int) {
+  require 0 <= count <= row.size, count <= values.size, starts_with_zeros(values, end)
+
+  spec total = exact_dot(row, values, count)
+  claim total.bottom > 0 and (count > end or total.top == 0)
+
+  if count > 0 { dot_of_zeros(row, values, end, count - 1) }
 }
