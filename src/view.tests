@@ -368,6 +368,24 @@ test "the plot zooms, and f fits it again" {
   expect after(:classic, "\tooof").frame.text() == fitted
 }
 
+// Returns the real axis from just right of 0 to the edge of the plot.
+fn Editor.positive_axis(self) -> Text {
+  line = @page_lines().first_where(each => each.contains("┼")) else panic("there's no axis")
+  (line.cut_text("┼").1 else panic("it has a ┼")).cut(' ').0
+}
+
+test "the positive real axis is solid where it's stable" {
+  var island = open(written(["1", "2 -1"]))
+  island.press("\tooooo")
+  expect island.positive_axis().starts_with("───━━━━─") and island.positive_axis().count("━") == 4
+  expect island.shows("0 < h ≤ 1 ")
+
+  backward = after(:euler, "\t-1\r")
+  expect backward.positive_axis().char_list().all(mark => mark == '━')
+  expect backward.shows("┼━━━") and backward.shows("no step size h > 0")
+  expect after(:classic, "\t").positive_axis().char_list().all(mark => mark == '─')
+}
+
 test "the errors page shows each run, and an overflow as one" {
   expect after(:euler, "\t\t").shows("y' = -y 4.02e-02 1.92e-02 9.39e-03 4.65e-03 1.02")
   expect after(:euler, "\t\t9223372036854775807\r").shows("overflow overflow overflow -")
