@@ -143,8 +143,9 @@ test "the shading, the axes and the labels all agree with running the method" (z
         expect char is '█' | '▀' | '▄' or char == if column == axis_column { '│' } else { ' ' }
       } else if x < 0.0 {
         expect_step_size(tableau, -x, pixel, char)
-      } else {
-        expect char is '┼' | '─'
+      } else if x > 0.0 {
+        expect char
+          == if stays_bounded(tableau, pixel, column - axis_column, 0) { '━' } else { '─' }
       }
     }
   }
@@ -198,6 +199,21 @@ test "with many stages and at any zoom, just the stable points are shaded" (zoom
     (across, up) = (2 * (column - axis_column), 4 * (axis_row - row))
     expect (char is '█' | '▀') == stays_bounded(tableau, pixel / 2.0, across, up + 1)
     expect (char is '█' | '▄') == stays_bounded(tableau, pixel / 2.0, across, up - 1)
+  }
+}
+
+test "right of 0, a column of the axis is solid just if its middle is stable" (zoom: Zoom) {
+  // R(z) = 1 + z - kz² has an island from z = 1/k, and a negative weight has one from 0.
+  k = 1 + Sim.below(4)
+  islands: List<Tableau> = [written(["1", "{k + 1} -{k}"]), written(["-1/{k}"]), written(["0"])]
+  for tableau in islands + [any_tableau()] {
+    columns = 8 + Sim.below(40)
+    Scale { axis_row, axis_column, pixel } = scale_of(stability.of(tableau), columns, 4, zoom)
+    axis = region(tableau, (columns, 4), zoom)[axis_row].char_list()
+    for column in axis_column + 1..columns {
+      is_stable = stays_bounded(tableau, pixel, column - axis_column, 0)
+      expect axis[column] == if is_stable { '━' } else { '─' }
+    }
   }
 }
 
