@@ -48,7 +48,9 @@ None.
   where the exact check can't tell.
 - On the line of step sizes and on the negative real axis, a column stands for all the step sizes
   nearest to it. It's solid only if they're all stable, and `▒` or `╍` if just some are.
-- Off that axis, each half of a character is shaded if |R| ≤ 1 at its middle, in exact fractions.
+- Right of 0, a column of the real axis is a solid `━` if |R| ≤ 1 at its middle, in exact fractions,
+  and `─` if not.
+- Off the real axis, each half of a character is shaded if |R| ≤ 1 at its middle, in exact fractions.
 - A measured error is the largest after any step from t = 0 to 2, with 10, 20, 40 and 80 steps. The
   observed order comes from the last two runs, is left out if either error is below 1e-13, and never
   affects the order that's awarded.

@@ -103,8 +103,8 @@ file are only tested. No proof says that the work ends, or that it can't panic.
   lone step size that about 16 digits can't pin down. The ranges are compared with running the method
   exactly, up to twelve stages, and with Chebyshev methods.
 - The plots. Their shading is compared with running the method exactly, up to 48 stages and at any
-  zoom. Their labels, and that no solid column holds an unstable step size, are checked up to
-  eight stages and eight steps of zoom each way.
+  zoom. Their labels, the positive real axis, and that no solid column holds an unstable step size, are
+  checked up to eight stages and eight steps of zoom each way.
 - The measured errors, which are in floating point.
 - That solving finds an answer when the steps in NOTES.md do, and the same one, with the same kept
   cells, conflict or overflow. It's compared with a slow model of those steps, up to six stages. The

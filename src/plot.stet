@@ -42,7 +42,15 @@ pub fn draw_region(edit frame: Frame, stability: Stability, zoom: Int) {
       (across, up) = (2 * (column - axis_column), 4 * (axis_row - row))
       (top, bottom) = (lattice.is_stable_at(across, up + 1), lattice.is_stable_at(across, up - 1))
       if row == axis_row {
-        coverage = coverage_at(stability, axis_column - column, pixel)
+        // Right of 0 there are no step sizes, so a column stands for just its middle.
+        coverage: Coverage = if across <= 0 {
+          coverage_at(stability, axis_column - column, pixel)
+        } else if lattice.is_stable_at(across, 0) {
+          :stable
+        } else {
+          :unstable
+        }
+
         frame.put(column, row, axis_mark(coverage), style_of(coverage))
       } else if top or bottom {
         frame.put(column, row, half_blocks(top, bottom), region_style)
@@ -72,8 +80,7 @@ pub fn draw_step_sizes(edit frame: Frame, stability: Stability, zoom: Int) {
 
 // A column, counted from h = 0, stands for all the step sizes that are nearest to it. So a gap or a
 // range that's narrower than a column still shows.
-fn coverage_at(stability: Stability, column: Int, pixel: F64) -> Coverage {
-  if column < 0 { return :unstable }  // No step size is negative.
+fn coverage_at(stability: Stability, column: Size, pixel: F64) -> Coverage {
   stability.coverage(max(F64(column) - 0.5, 0.0) * pixel, (F64(column) + 0.5) * pixel)
 }
 
