@@ -28,14 +28,15 @@ for 80 by 24 or more.
 | Tab, Shift-Tab | Turn the page: Conditions, Stability, Errors. |
 | `j`, `k`, `n` | On Conditions: select the next, the previous, or the next that doesn't hold. Its cells are underlined in the table. If they're too many for the page, `j` and `k` go through them in parts. |
 | `i`, `o`, `f` | On Stability: zoom in, zoom out, and fit. If the text beside the plot is long, `j` and `k` go through it in parts. |
-| `s`, `q` | Save, and quit. |
+| `s`, `q` | Save, and quit. Ctrl-C quits too. With unsaved changes, `q` and Ctrl-C ask first. |
 
 To derive a method, type a table with the nodes that you want, mark the cells that may change, and
 press `=`. A row of a with two or more marks keeps its node. The conditions that are linear are used
 first, and when they run out, a cell keeps its value and the message names it. So "impossible" means
 that no values would do, while "not found" means that other values in the named cells may. NOTES.md
-has the exact steps. With every cell marked, order 5 takes about 0.1 s for 13 stages, a few seconds
-for 35, and over a minute for 100, and the screen waits for it.
+has the exact steps. With short fractions and every cell marked, order 5 takes about 0.1 s for 13
+stages, a few seconds for 35, and over a minute for 100. With long fractions, 35 stages can take many
+minutes. The screen waits for it, and Ctrl-C doesn't cut it short.
 
 The file is JSON. It has `a` and `b`, and under `results` the order, every condition, the stable
 step sizes and the measured errors. Only `a` and `b` are read back, so you can write one by hand:
@@ -111,14 +112,15 @@ file are only tested. No proof says that the work ends, or that it can't panic.
   proofs alone would allow a solver that never found one.
 - The marks, solving's messages, and that thirteen marked stages take two seconds at most.
 - A decimal's text: its sign, point and exponent, and that an exact one has no `~`. It's read back and
-  compared with a slow model. Also that no dialog covers part of a decimal, and that the saved file
-  is the same with or without switching.
+  compared with a slow model. Also that a failed condition's two values never read as the same number,
+  and that the saved file is the same with or without switching.
 - The conditions' formulas, and when an order is called undecided.
 - That the cells listed for a condition are just those that can change its sum, up to seven stages,
   and that no other cell changes whether it overflows, up to six.
-- That a number in the table is drawn whole or not at all, though in fractions a dialog can cover part
-  of one. Also that each failed condition can be read in full, up to 40 stages, and that each stable
+- That a number in the table is drawn whole or not at all, and that no dialog leaves part of a number
+  showing. Also that each failed condition can be read in full, up to 40 stages, and that each stable
   range and all of R(z) can be.
+- That Ctrl-C never loses unsaved work.
 - Reading and writing fractions, the rest of the screen, and the keys.
 - That the file holds the right table and results, that a saved method comes back exactly and survives
   a crash or a full disk, and that saving asks before it overwrites someone else's change.

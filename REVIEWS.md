@@ -1,4 +1,5 @@
 # Reviews
+The owner has since settled the questions in both reviews below. NOTES.md has the rules as they are now.
 
 ## 2027-01-07, at 1e4f4b1
 **No bug found.**
