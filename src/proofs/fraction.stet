@@ -48,6 +48,4 @@ pub proof fn same_product(x: Exact, y: Exact, new_x: Exact, new_y: Exact) {
   claim every total: Exact {
     if same(total, product(x, y)) { same(total, product(new_x, new_y)) }
   }
-
-  replace_in_product(product(x, y), x, y, new_x, new_y)
 }
