@@ -42,6 +42,9 @@ None.
   minus sign is on the line above.
 - A paste is taken only while a value is being typed or edited.
 - A line of cells that goes on ends in `↓`.
+- A click on a page's title opens that page, and a click on a condition selects it.
+- The selected condition's tree is left out on a screen of fewer than 76 columns.
+- The plots zoom up to 100 steps each way.
 - The stable step sizes are those of y' = -y, and include |R| = 1. For y' = -ky, divide them by k.
   A range's ends are rounded inward to four digits, or more if it's narrow, and one that's too narrow
   for about 16 digits may be left out. A gap splits a range however narrow it is. So does a place
@@ -56,12 +59,14 @@ None.
   affects the order that's awarded.
 - Nothing is saved until you ask. With unsaved changes, `q` and Ctrl-C ask first, and Ctrl-C does
   nothing while that question is up. With none, Ctrl-C ends the program with exit code 130. It doesn't
-  cut a wait short. A value that's still being typed isn't a change until Enter accepts it.
+  cut a wait short. A value that's still being typed isn't a change until Enter accepts it, and is
+  dropped if Ctrl-C asks.
 - A signal ends the program without saving. There's no recovery file, and no saving under another name.
 - A file that isn't a method, or has fields other than `a`, `b` and `results`, is refused at the
-  start with exit code 1, and left alone.
-- If something else has changed the file since it was opened or saved, saving asks before it
-  overwrites that.
+  start with exit code 1, and left alone. So is a folder. A file in a missing folder opens as new, and
+  can't be saved until that folder is made.
+- If something else has changed or removed the file since it was opened or saved, saving asks before
+  it overwrites that. Agreeing only saves, even if the save was on the way to quitting.
 
 ### Marking and solving
 - Marks aren't saved or undone, and aren't an unsaved change. A mark stays with its cell until that
