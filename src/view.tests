@@ -1,51 +1,17 @@
-// A Session runs the view with no terminal.
 import json
 import sim { Sim }
 import system { FakeDisk }
-import extra/tui { Frame }
 import ./analysis { Analysis }
 import ./decimals
-import ./document
 import ./helpers { filled_tableau, with_marks }
 import ./methods { Method, written }
 import ./saved
 import ./tableau { Tableau }
-
-const up = "\x1b[A"
-const down = "\x1b[B"
-const right = "\x1b[C"
-const left = "\x1b[D"
-const delete = "\x1b[3~"
-const escape = "\x1b"
+import ./view_tests/editor {
+  Editor, after, delete, down, escape, left, open, right, saved_tableau, up,
+}
 
 with Fs, Disk, FileInfo, FileControl = FakeDisk.new()
-
-type Editor { app: App, session: ui.Session, frame: Frame }
-
-fn open(tableau: Tableau, size: (Int, Int) = (80, 24)) -> Editor {
-  var editor = Editor {
-    app: App.new(document.open("method.json", if_missing: tableau)),
-    session: ui.Session.new(size),
-    frame: Frame.new(size),
-  }
-
-  editor.press("")
-  editor
-}
-
-fn Editor.press(edit self, keys: Str) {
-  @session.send_keys(keys, uses_alt: false)
-  @frame = @session.render((edit provider) => with ui.View = edit provider { show(edit @app) })
-}
-
-// Wherever the screen has a run of spaces or a line break, `text` has one space.
-fn Editor.shows(self, text: Str) -> Bool { @frame.text().words().list().join(" ").contains(text) }
-
-fn after(method: Method, keys: Str) -> Editor {
-  var editor = open(method.tableau())
-  editor.press(keys)
-  editor
-}
 
 test "the table is laid out as in a textbook" {
   expect after(:classic, "").frame.text().lines()[1..7].map(line => line.trim_end()) == [
@@ -396,8 +362,6 @@ test "Tab and Shift-Tab go round the pages" {
   expect after(:euler, "\x1b[Z").app.page is :errors
 }
 
-fn saved_tableau() -> Tableau { saved.decode(Fs.files["method.json"]) }
-
 test "s saves, and the title says whether there's anything to save" {
   var editor = after(:midpoint, "")
   expect editor.shows("new: method.json") and Fs.files.is_empty()
@@ -451,12 +415,6 @@ test "an overwrite that fails says so, and leaves the work unsaved" {
   second.press("y")
   expect second.shows("Not saved") and second.shows("unsaved")
   expect saved_tableau() == Method.midpoint.tableau()
-}
-
-// Returns the names of the marked cells, in reading order.
-fn Editor.marked(self) -> Text {
-  cells = @app.marks.keys().sorted_by(cell => (cell.row, cell.column))
-  cells.map(cell => @app.analysis.tableau.name_of(cell)).join(" ")
 }
 
 test "Space marks or unmarks a cell, and moves on" {
