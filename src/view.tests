@@ -8,7 +8,7 @@ import ./methods { Method, written }
 import ./saved
 import ./tableau { Tableau }
 import ./view_tests/editor {
-  Editor, after, delete, down, escape, left, open, right, saved_tableau, up,
+  Editor, PageArea, after, delete, down, escape, left, open, right, saved_tableau, up,
 }
 
 with Fs, Disk, FileInfo, FileControl = FakeDisk.new()
@@ -94,17 +94,6 @@ test "a failed condition shows its required value, its actual value and its cell
   expect lines[at + 1].starts_with("          cells: a21 a31 a32 b3  ")
   expect editor.underlined() == ["1/2", "-1", "2", "1/6"]
   expect after(:euler, "").shows("cells: none, since this sum needs 2 stages")
-}
-
-// Returns the words of the list of conditions, without the scrollbar and the tree beside it.
-fn Editor.listed_words(self) -> List<Text> {
-  lines = @frame.text().lines()
-  heading = lines.find_where(line => line.contains("required")) else panic("there's no list")
-  width = @frame.columns - if lines[heading].contains("tree") { 11 } else { 2 }
-  rows = lines[heading + 1..@frame.rows - 2].map(
-    line => line.char_list().first_items(width).map(char => "{char}").join("")
-  )
-  rows.join(" ").words().map(word => "{word}")
 }
 
 // Reads the selected condition as a user would, by pressing j until the next one is selected.
@@ -275,14 +264,10 @@ test "the stability page says which step sizes are stable, and follows an edit" 
 
 // Returns the text beside the plot, without its spaces, by pressing j until the last part.
 fn Editor.read_stability(edit self) -> Text {
+  page = @find_page()
   var text = ""
   loop {
-    lines = @frame.text().lines()
-    first = (lines.find_where(line => line.contains("Stability")) else panic("no titles")) + 1
-    for line in lines[first..@frame.rows - 2].filter(line => not line.contains("j/k for more")) {
-      for char in line.char_list()[min(46, line.char_count())..] { text.push_char(char) }
-    }
-
+    text.add(page.text_in(@lines()).filter(line => not line.contains("j/k for more")).join(""))
     before = @app.part
     @press("j")
     if @app.part == before { return text.replace(" ", "") }
@@ -726,11 +711,6 @@ test "marks, solving, undo and redo work across a switch" {
   expect editor.shows("│ 1/10? 3/10? 2/5? 1/5? ")
 }
 
-// Returns the lines below the titles of the pages.
-fn Editor.page_lines(self) -> List<Text> {
-  @frame.text().lines()[grid_view.height(@app.analysis.tableau) + 2..].map(line => "{line}")
-}
-
 test "in decimals, an overflow and the other pages read as before" {
   var editor = open(written(["0", "9000000000000000000 9000000000000000000", "0 0 1"]))
   turns = each(1, 2)
@@ -742,21 +722,14 @@ test "in decimals, an overflow and the other pages read as before" {
   expect editor.shows("! 2 Σ bi ci 0.5 overflow, so not checked")
 }
 
-// Returns the words on the screen that have a point before a digit.
-fn Editor.decimals_shown(self) -> List<Text> {
-  var text = @frame.text()
-  for border in "│─╭╮╰╯".chars { text = text.replace("{border}", " ") }
-  words = text.words().map(word => "{word}")
-  words.filter(word => (word.cut('.').1 else "").get(0) is some('0'..='9'))
-}
-
 test "a dialog doesn't cut a decimal into another number" {
   var editor = open(Method.dormand_prince.tableau(), (each(80, 100, 120), each(16, 24)))
   editor.press("d1/7\r")
-  whole = editor.decimals_shown()
+  page = editor.find_page()
+  whole = editor.numbers_shown(page)
   editor.press(each("m", "=", "q"))
   expect whole.has("~-0.273531")
-  expect editor.decimals_shown().filter(number => not whole.has(number)) == []
+  expect editor.numbers_shown(page).filter(number => not whole.has(number)) == []
 }
 
 fn Editor.has_full_width_dialog(self) -> Bool {
@@ -789,20 +762,14 @@ test "a dialog doesn't leave the end of a number that takes two lines" {
 
 // Returns the words of the table and the page that hold a number, each with its minus sign. The
 // plots' labels and the counts of parts are left out, since they depend on the screen's size.
-fn Editor.numbers_shown(self) -> List<Text> {
+fn Editor.numbers_shown(self, page: PageArea) -> List<Text> {
   // A line that starts with a border is the dialog's own.
-  var lines = @frame.text()
-    .lines()[1..@frame.rows - 2]
-    .map(line => if line.starts_with("│") { Text() } else { "{line}" })
-  if @app.page is :stability {
-    text_width = (@frame.columns - 4) * 4 / 9
-    page_start = min(grid_view.height(@app.analysis.tableau), @frame.rows * 2 / 5) + 1
-    for edit line in lines[page_start..] {
-      beside_plot = line.pad_end(@frame.columns).char_list()[@frame.columns - 1 - text_width..]
-      line = beside_plot.map(char => "{char}").join("")
-    }
+  screen = @lines().map(line => if line.starts_with("│") { Text() } else { line })
+  var lines = screen[1..page.top] + page.text_in(screen)
 
-    // The step sizes' labels are the only line there that's just numbers, and starts with 0.
+  // The step sizes' labels are the only line beside the plot that's just numbers, and starts
+  // with 0.
+  if @app.page is :stability {
     lines.retain(line => not line.starts_with("0  ") and not line.contains("Part "))
   }
 
@@ -823,15 +790,17 @@ test "any number that shows beside any dialog is whole" (stages: u8, page: Page)
   // This screen is so large that it cuts and wraps no number.
   var roomy = open(tableau, (300, 50))
   roomy.press(keys_to_page)
-  whole = roomy.numbers_shown()
+  whole = roomy.numbers_shown(roomy.find_page())
 
   // The errors aren't wrapped, so on a narrow screen it's the edge that would cut them.
   narrowest = if page is :errors { 80 } else { 30 }
   var editor = open(tableau, (narrowest + Sim.below(60), 14 + Sim.below(20)))
   Fs.files["method.json"] = copy "something else".bytes
-  editor.press(keys_to_page + dialog)
+  editor.press(keys_to_page)
+  area = editor.find_page()
+  editor.press(dialog)
   expect editor.app.mode is not :browsing
-  expect editor.numbers_shown().filter(number => not whole.has(number)) == []
+  expect editor.numbers_shown(area).filter(number => not whole.has(number)) == []
 }
 
 table Keys    | typed: Str {

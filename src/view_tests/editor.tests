@@ -54,3 +54,46 @@ pub fn Editor.marked(self) -> Text {
 }
 
 pub fn saved_tableau() -> Tableau { saved.decode(Fs.files["method.json"]) }
+
+pub fn Editor.lines(self) -> List<Text> { @frame.text().lines().map(line => "{line}") }
+
+// The open page has the rows from `top` to just before `bottom`. Its text has the columns from
+// `start` to just before `end`, which leave out the plot or the tree beside it.
+pub data PageArea { top: Size, bottom: Size, start: Size, end: Size }
+
+// This goes by what the screen shows, so call it before opening a dialog or turning to a later
+// part.
+pub fn Editor.find_page(self) -> PageArea {
+  lines = @lines()
+  cursor_line = " {@app.analysis.tableau.name_of(@app.cursor)} = "
+  titles = lines.find_where(line => line.starts_with("─ Conditions")) else panic("no titles")
+  bottom = lines.find_last_where(line => line.starts_with(cursor_line)) else panic("no cursor")
+  whole = PageArea { top: titles + 1, bottom, start: 0, end: @frame.columns }
+  heading = lines[whole.top]
+  match @app.page {
+    :conditions => PageArea { ..whole, end: column_of(heading, "tree") else whole.end }
+    :stability => PageArea { ..whole, start: column_of(heading, "y' = -y") else panic("no text") }
+    :errors => whole
+  }
+}
+
+fn column_of(line: Str, text: Str) -> Size? {
+  (before, some(_)) = line.cut_text(text) else return none
+  before.char_count()
+}
+
+// Returns the page's text, given all the lines of the screen.
+pub fn PageArea.text_in(self, lines: [Text]) -> List<Text> {
+  lines[@top..@bottom].map(
+    line => line.pad_end(@end).char_list()[@start..@end].map(char => "{char}").join("")
+  )
+}
+
+// Returns all that's below the titles of the pages.
+pub fn Editor.page_lines(self) -> List<Text> { @lines()[@find_page().top..] }
+
+// Returns the words of the list of conditions, without its heading and its scrollbar.
+pub fn Editor.listed_words(self) -> List<Text> {
+  rows = @find_page().text_in(@lines())[1..].join(" ")
+  rows.replace("┃", " ").words().map(word => "{word}")
+}
