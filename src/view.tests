@@ -773,11 +773,22 @@ fn Editor.numbers_shown(self, page: PageArea) -> List<Text> {
     lines.retain(line => not line.starts_with("0  ") and not line.contains("Part "))
   }
 
-  var text = lines.join(" ")
+  // A short page can end just after the formula 2^p in the note on errors, which cuts no number.
+  var text = lines.join(" ").replace("2^p.…", "2^p.").replace("2^p…", "2^p.")
   for border in "│─╭╮╰╯←→↑↓┃".chars { text = text.replace("{border}", " ") }
   signed = text.words().list().join(" ").replace(" - ", " -")
   words = signed.words().filter(word => word[0] is not 'a' | 'b' and not word.ends_with(":"))
   words.filter(word => word.bytes.any(byte => byte.is_digit())).map(word => "{word}")
+}
+
+test "a short page that cuts the note on errors cuts no number" {
+  var roomy = open(Method.euler.tableau(), (300, 50))
+  var short = open(Method.euler.tableau(), (each(104, 105), 15))
+  roomy.press("\t\t")
+  short.press("\t\t")
+  whole = roomy.numbers_shown(roomy.find_page())
+  expect short.shows("about 2^p") and not short.shows("The last equation")
+  expect short.numbers_shown(short.find_page()).filter(number => not whole.has(number)) == []
 }
 
 test "any number that shows beside any dialog is whole" (stages: u8, page: Page) {
