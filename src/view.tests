@@ -2,9 +2,10 @@ import json
 import sim { Sim }
 import system { FakeDisk }
 import ./analysis { Analysis }
-import ./decimals
+import ./conditions { Condition }
 import ./helpers { filled_tableau, with_marks }
 import ./methods { Method, written }
+import ./notation { Notation }
 import ./saved
 import ./tableau { Tableau }
 import ./view_tests/editor {
@@ -128,27 +129,43 @@ fn written_out(word: Str) -> List<Text> {
   List.filled_by(high - low + 1, offset => "{first[..shared]}{low + offset}")
 }
 
+// Returns the required and actual values that a condition's line should have.
+fn expected_values(condition: Condition, notation: Notation) -> (Text, Text) {
+  required = notation.write(condition.required)
+  match condition.outcome {
+    :holds => (required, required)
+    :differs(value) => {
+      actual = notation.write(value)
+      is_near_miss = required.replace("~", "") == actual.replace("~", "")
+      if is_near_miss { ("{condition.required}", "{value}") } else { (required, actual) }
+    }
+    :overflow => (required, "overflow, so not checked")
+  }
+}
+
 fn read_every_failure(edit editor: Editor) {
   (tableau, verdict) = (editor.app.analysis.tableau, editor.app.analysis.verdict)
   for position, condition in verdict.conditions {
     expect editor.app.selected == position
-    actual: Text = match condition.outcome {
-      :holds => {
-        editor.press("j")
-        continue
-      }
-      :differs(value) => editor.app.notation.write(value)
-      :overflow => "overflow, so not checked"
+    if condition.outcome is :holds {
+      editor.press("j")
+      continue
     }
 
-    read = editor.read_cells("{editor.app.notation.write(condition.required)} {actual}")
-    expect read == explain.cell_names(tableau, condition.tree)
+    (required, actual) = expected_values(condition, editor.app.notation)
+    expect editor.read_cells("{required} {actual}") == explain.cell_names(tableau, condition.tree)
   }
 }
 
 test "every failed condition can be read in full, however long its value" {
   var editor = open(Method.dormand_prince.tableau(), (each(60, 80), 24))
   editor.press("1/10007\r" + each("", "d"))
+  read_every_failure(edit editor)
+}
+
+test "every failed condition can be read in full, however near it is to holding" {
+  var editor = after(:butcher, down.repeat(5) + right.repeat(5) + "0.0777778\rd")
+  expect editor.shows("✗ 1 Σ bi 1 45000001/45000000 ")
   read_every_failure(edit editor)
 }
 
@@ -675,17 +692,12 @@ test "however near a miss is, its values read as different numbers" (method: Met
   editor.press("d")
   for condition in copy editor.app.analysis.verdict.conditions {
     (required, actual) = editor.read_values()
-    rounded = decimals.text(condition.required)
-    if condition.outcome is :holds { expect required == rounded and actual == rounded }
-    if condition.outcome is :differs(value) {
+    if condition.outcome is :differs(_) {
       expect required.trim_prefix("~") != actual.trim_prefix("~")
-      is_alike = rounded.replace("~", "") == decimals.text(value).replace("~", "")
-      expect (required, actual)
-        == if is_alike {
-          ("{condition.required}", "{value}")
-        } else {
-          (rounded, decimals.text(value))
-        }
+    }
+
+    if condition.outcome is not :overflow {
+      expect (required, actual) == expected_values(condition, :decimals)
     }
 
     editor.press("j")
