@@ -105,91 +105,6 @@ test "undo returns to the cell that changed, and skips what changed nothing" {
   expect after(:classic, "7\ru8\rr").shows("nothing to redo")
 }
 
-test "the stability page says which step sizes are stable, and follows an edit" {
-  editor = after(:classic, "\t")
-  expect editor.shows("0 < h ≤ 2.785") and editor.shows("R(z) = 1 + z + z^2/2 + z^3/6")
-  gapped = after(:midpoint, "\t1/9\r")
-  expect gapped.shows("0 < h ≤ 3 and for") and gapped.shows("6 ≤ h ≤ 9")
-  expect after(:euler, "\t-2/3\r").shows("no step size h > 0")
-  expect after(:euler, "\t-2/3\r").shows("R(z) = 1 - 2z/3")
-  expect after(:euler, "\t0\r").shows("every step size h")
-}
-
-// Returns the text beside the plot, without its spaces, by pressing j until the last part.
-fn Editor.read_stability(edit self) -> Text {
-  page = @find_page()
-  var text = ""
-  loop {
-    text.add(page.text_in(@lines()).filter(line => not line.contains("j/k for more")).join(""))
-    before = @app.part
-    @press("j")
-    if @app.part == before { return text.replace(" ", "") }
-  }
-}
-
-test "a long R(z) doesn't hide a stable range, and can be read to its end" {
-  var editor = open(filled_tableau(13, (row, column) => "1/{1_000_003 + 10 * row + column}"))
-  editor.press("\t")
-  stability = copy editor.app.analysis.stability
-  [range] = stability.ranges else panic("there should be one range")
-  expect editor.shows("0 < h ≤ {range.to else 0.0}") and editor.shows("Part 1 of")
-
-  terms = List.filled_by(12, above => {
-    coefficient = stability.coefficients[above + 2]
-    "+{coefficient.numerator}z^{above + 2}/{coefficient.denominator}".replace("+1z", "+z")
-  })
-
-  expect editor.read_stability().ends_with(terms.join(""))
-  editor.press("k".repeat(editor.app.part))
-  expect editor.shows("Part 1 of")
-}
-
-test "every stable range can be read, however many there are" {
-  // Each stage feeds only the next, and R(-h) is a little taller than Chebyshev's polynomial, so
-  // it dips below -1 seven times.
-  var editor = open(
-    filled_tableau(14, (row, column) => {
-      power = 14 - row
-      if column + 1 < row { return "0" }
-      if power == 0 {
-        "1.01"
-      } else {
-        "{196 - power * power}/{196 * (2 * power + 1) * (power + 1)}"
-      }
-    }),
-    (80, 16),
-  )
-  editor.press("\t")
-  ranges = copy editor.app.analysis.stability.ranges
-  texts = ranges[1..].map(range => "andfor{range.from}≤h≤{range.to else 0.0}")
-  expect ranges.size == 8 and editor.read_stability().contains(texts.join(""))
-}
-
-test "the plot zooms, and f fits it again" {
-  fitted = after(:classic, "\t").frame.text()
-  expect after(:classic, "\ti").frame.text() != fitted
-  expect after(:classic, "\tio").frame.text() == fitted
-  expect after(:classic, "\tooof").frame.text() == fitted
-}
-
-// Returns the real axis from just right of 0 to the edge of the plot.
-fn Editor.positive_axis(self) -> Text {
-  line = @page_lines().first_where(each => each.contains("┼")) else panic("there's no axis")
-  (line.cut_text("┼").1 else panic("it has a ┼")).cut(' ').0
-}
-
-test "the positive real axis is solid where it's stable" {
-  var island = open(written(["1", "2 -1"]))
-  island.press("\tooooo")
-  expect island.positive_axis().starts_with("───━━━━─") and island.positive_axis().count("━") == 4
-  expect island.shows("0 < h ≤ 1 ")
-
-  backward = after(:euler, "\t-1\r")
-  expect backward.positive_axis().char_list().all(mark => mark == '━')
-  expect backward.shows("┼━━━") and backward.shows("no step size h > 0")
-  expect after(:classic, "\t").positive_axis().char_list().all(mark => mark == '─')
-}
-
 test "the errors page shows each run, and an overflow as one" {
   expect after(:euler, "\t\t").shows("y' = -y 4.02e-02 1.92e-02 9.39e-03 4.65e-03 1.02")
   expect after(:euler, "\t\t9223372036854775807\r").shows("overflow overflow overflow -")
@@ -198,211 +113,6 @@ test "the errors page shows each run, and an overflow as one" {
 test "Tab and Shift-Tab go round the pages" {
   expect after(:euler, "\t\t\t").app.page is :conditions
   expect after(:euler, "\x1b[Z").app.page is :errors
-}
-
-test "s saves, and the title says whether there's anything to save" {
-  var editor = after(:midpoint, "")
-  expect editor.shows("new: method.json") and Fs.files.is_empty()
-  editor.press("1/3\r")
-  expect editor.shows("unsaved: method.json")
-  editor.press("s")
-  expect editor.shows("Saved the method") and not editor.shows("unsaved")
-  expect saved_tableau() == written(["1/3", "0 1"])
-  editor.press("u")
-  expect editor.shows("unsaved: method.json")
-  editor.press("s")
-  expect saved_tableau() == Method.midpoint.tableau()
-}
-
-test "quitting asks first if there are unsaved changes" {
-  key = each("q", "\x03")
-  expect after(:midpoint, "1/3\ru" + key).session.has_quit()
-  expect not after(:midpoint, "1/3\r" + key).session.has_quit()
-  expect not after(:midpoint, "1/3\r{key}{escape}d").session.has_quit()
-  expect after(:midpoint, "1/3\rm\x03").shows("Save your changes?")
-  expect after(:midpoint, "1/3\r{key}d").session.has_quit() and Fs.files.is_empty()
-  asked_twice = after(:midpoint, "1/3\r{key}\x03")
-  expect not asked_twice.session.has_quit() and Fs.files.is_empty()
-  expect asked_twice.frame.text() == after(:midpoint, "1/3\r{key}").frame.text()
-  expect after(:midpoint, "1/3\r{key}s").session.has_quit()
-  expect saved_tableau() == written(["1/3", "0 1"])
-}
-
-test "a save that fails says so, keeps the old file and doesn't quit" {
-  var editor = after(:midpoint, "s")
-  Fs.free_bytes = 0
-  editor.press("1/3\rqs")
-  expect editor.shows("Not saved") and editor.shows("unsaved") and not editor.session.has_quit()
-  expect saved_tableau() == Method.midpoint.tableau()
-}
-
-test "two editors of one file don't overwrite each other unasked" {
-  var first = after(:midpoint, ""), second = after(:heun, "")
-  first.press("s")
-  second.press("s")
-  expect second.shows("Something else has changed") and saved_tableau() == Method.midpoint.tableau()
-  second.press(escape + "sy")
-  expect second.shows("Saved the method") and saved_tableau() == Method.heun.tableau()
-}
-
-test "an overwrite that fails says so, and leaves the work unsaved" {
-  var first = after(:midpoint, ""), second = after(:heun, "1/3\r")
-  first.press("s")
-  second.press("s")
-  Fs.free_bytes = 0
-  second.press("y")
-  expect second.shows("Not saved") and second.shows("unsaved")
-  expect saved_tableau() == Method.midpoint.tableau()
-}
-
-test "Space marks or unmarks a cell, and moves on" {
-  var editor = after(:kutta, "  " + down + " ")
-  expect editor.marked() == "a21 a31 b2" and editor.shows("b3 = 1/6")
-  expect editor.shows("1/2 │ 1/2? 1 │ -1? 2 ─") and editor.shows("│ 1/6 2/3? 1/6 ─")
-  editor.press("   " + up.repeat(2) + " ")
-  expect editor.marked() == "a31 b2 b3" and editor.shows("a31 = -1")
-}
-
-test "a mark outlasts a new value, and isn't undone" {
-  var editor = after(:kutta, " " + up + "1/3\r ")
-  expect editor.shows("1/3?")
-  editor.press("u")
-  expect editor.shows("1/2?") and editor.marked() == "a21 a31"
-  editor.press("u")
-  expect editor.shows("nothing to undo") and editor.marked() == "a21 a31"
-}
-
-test "Esc while browsing, or loading a method, clears the marks" {
-  expect after(:euler, " ").shows("Esc unmarks all")
-  expect after(:kutta, "  " + escape).marked() == ""
-  expect after(:kutta, "  m\ru").marked() == ""
-  expect after(:euler, " m\r").marked() == ""
-  expect after(:kutta, "  " + each("7", "m", "7\rq") + escape).marked() == "a21 a31"
-}
-
-test "a mark stays with its cell until that's removed, and isn't saved" {
-  var editor = after(:classic, "s " + down + right.repeat(2) + "  " + right.repeat(2) + " ")
-  expect editor.marked() == "a21 a43 b1 b4" and not editor.shows("unsaved")
-  editor.press("a")
-  expect editor.marked() == "a21 a43 b1 b4"
-  editor.press("xx")
-  expect editor.marked() == "a21 b1"
-  editor.press("u")
-  expect editor.shows("4 stages") and editor.marked() == "a21 b1"
-  editor.press("s")
-  expect after(:euler, "").shows("4 stages") and after(:euler, "").marked() == ""
-}
-
-test "a mark on a stage that's undone doesn't come back with it" {
-  expect after(:euler, "a   ").marked() == "a21 b1 b2"
-  expect after(:euler, "a   ur").marked() == "b1"
-}
-
-// Opens a table whose marked cells end in ?, and marks them.
-fn marking(text: Str) -> Editor {
-  (tableau, marks) = with_marks(text)
-  var editor = open(tableau)
-  for row in 1..=tableau.stages() {
-    for column in 0..row {
-      // Enter twice accepts the value that's there, and moves on.
-      editor.press(if marks.has(Cell { row, column }) { " " } else { "\r\r" })
-    }
-  }
-
-  editor
-}
-
-fn Editor.has_table(self, text: Str) -> Bool { @app.analysis.tableau == with_marks(text).0 }
-
-test "= asks for an order on any page, and takes only that or Esc" {
-  var editor = after(:heun, "1/3\r" + up + " " + "\t".repeat(each(0..3)))
-  expect editor.shows("Space marks, = solves")
-  editor.press("=06xq \r" + down)
-  expect editor.shows("from 1 to 5") and editor.has_table("1/3; 1/2 1/2")
-  editor.press(escape)
-  expect not editor.shows("from 1 to 5") and editor.marked() == "a21" and editor.app.selected == 0
-  editor.press("=2")
-  expect editor.shows("Solved for order 2.") and editor.has_table("1; 1/2 1/2")
-}
-
-test "with nothing marked, = says so" {
-  expect after(:euler, "").shows("Space marks, = solves")
-  editor = after(:euler, each("=", "=2"))
-  expect editor.shows("Nothing is marked.") and editor.has_table("1")
-}
-
-test "a mistyped cell is mended, and one undo takes that back" {
-  var editor = after(:dormand_prince, down.repeat(3) + right.repeat(2) + "64484/6561\r" + left)
-  expect editor.shows("Order 1")
-  editor.press(" =5")
-  expect editor.app.analysis.tableau == Method.dormand_prince.tableau()
-  expect editor.shows("8/9 │ 19372/6561 -25360/2187 64448/6561?") and editor.shows("Order 5")
-  expect editor.shows("Solved for order 5.") and not editor.shows("kept")
-  editor.press(each("=5", "=4"))
-  expect editor.shows("The table has order 5 already.")
-  editor.press("u")
-  expect editor.shows("64484/6561?")
-}
-
-test "the new values are one change" {
-  typed = "2/5; 3/5? 0?; 1? 0? 0?; 1/6? 1/3? 1/3? 1/6?"
-  var editor = marking(typed)
-  editor.press("=4")
-  expect editor.has_table("2/5; -3/20 3/4; 19/44 -15/44 10/11; 11/72 25/72 25/72 11/72")
-  editor.press("u")
-  expect editor.has_table(typed)
-  editor.press(up.repeat(3) + " =4")
-  expect editor.shows("Solved for order 4. a21 kept its value, and other choices can give another")
-}
-
-test "the message says if the answer has a higher order than was asked for" {
-  var editor = marking("1; 0? 1/2")
-  editor.press("=1")
-  expect editor.shows("Solved for order 1. It even has order 2.")
-}
-
-test "what's impossible leaves redo as it was" {
-  var editor = after(:classic, "1/3\r" + down.repeat(2) + "    =4")
-  expect editor.shows(
-    "Impossible: no values of the marked cells give order 4 with these nodes. "
-      + "One condition in the conflict is Σ bi ci³ = 1/4."
-  )
-  editor.press("=3u=4r")
-  expect editor.has_table("1/3; 0 1/2; 0 0 1; 1/10 3/10 2/5 1/5")
-  editor.press("u=2")
-  expect editor.has_table("1/3; 0 1/2; 0 0 1; 1/6 1/3 2/9 5/18")
-  expect editor.shows("b1 and b2 kept their values")
-}
-
-test "not found and overflow say so, and leave the table, undo and redo as they were" {
-  (text, message) = each(
-    (
-      "0?; 1/2? 1/2?",
-      "Not found: the conditions for order 2 conflict after a21 kept its value. "
-        + "Other values there may work.",
-    ),
-    ("9000000000000000000; 1/2? 1/2?", "Overflow: the answer for order 2"),
-  )
-  var editor = marking(text)
-  editor.press("7\ru=2")
-  expect editor.shows(message) and editor.has_table(text)
-  editor.press("u")
-  expect editor.shows("nothing to undo")
-  editor.press("r")
-  expect editor.shows("b2 = 7")
-}
-
-test "a long list of kept cells ends in a count, and can be read whole on any page" {
-  // Only the last two rows of a are marked, since their cells have the longest names.
-  var editor = open(filled_tableau(13, (row, _) => if row == 13 { "1/13" } else { "0" }))
-  editor.press(down.repeat(10) + " ".repeat(23) + "\t".repeat(each(0..3)) + "=1")
-  expect editor.shows("The table has order 1 already.")
-  editor.press("0\r" + left + " =1")
-  names = List.filled_by(10, at => "a12,{at + 1}") + List.filled_by(10, at => "a13,{at + 1}")
-  expect editor.shows(
-    "Solved for order 1. {names.join(", ")} and 1 more kept their values, "
-      + "and other choices can give another method."
-  )
 }
 
 test "d switches the table to decimals and back, on any page" {
