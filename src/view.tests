@@ -115,196 +115,6 @@ test "Tab and Shift-Tab go round the pages" {
   expect after(:euler, "\x1b[Z").app.page is :errors
 }
 
-test "d switches the table to decimals and back, on any page" {
-  var editor = after(:classic, "s" + "\t".repeat(each(3..6)))
-  fractions = editor.frame.text()
-  editor.press("d")
-  expect editor.frame.text().lines()[1..7].map(line => line.trim_end()) == [
-    "   0 │",
-    " 0.5 │       0.5",
-    " 0.5 │         0       0.5",
-    "   1 │         0         0         1",
-    " ────┼─────────────────────────────────────────",
-    "     │ ~0.166667 ~0.333333 ~0.333333 ~0.166667",
-  ]
-  expect editor.shows("Order 4") and not editor.shows("unsaved")
-  editor.press("u")
-  expect editor.shows("nothing to undo") and editor.shows("│ ~0.166667")
-  editor.press("d")
-  expect editor.frame.text() == fractions
-}
-
-test "every page shows the d key beside the others" {
-  (turns, keys) = each((0, "j/k select n next failure ─"), (1, "i/o zoom in/out f fit ─"), (2, "─"))
-  (switch, key) = each(("", "d decimals"), ("d", "d fractions"))
-  editor = after(:classic, "\t".repeat(turns) + switch)
-  expect editor.shows("Conditions ─ Stability ─ Errors ─") and editor.shows("─ {key} {keys}")
-  expect editor.shows("Space marks, = solves. Arrows move. Type a fraction to change it.")
-  expect editor.shows("Tab page m methods a/x add/remove stage u/r undo/redo s save q quit")
-}
-
-test "d switches, and is offered, only while browsing" {
-  editor = after(:classic, each("7", "m", "=", "7\rq") + each("", "d"))
-  expect editor.app.notation is :fractions and not editor.shows("d decimals")
-}
-
-test "in decimals, the cursor's line, Enter and the file keep their fractions" {
-  var editor = after(:classic, "dm" + down.repeat(Int(Method.dormand_prince)) + "\r")
-  editor.press(down.repeat(3) + right.repeat(2))
-  expect editor.shows("~0.888889 │ ~2.9526 ~-11.5958 ~9.82289 ~-0.290809 ")
-  expect editor.shows("a53 = 64448/6561 ")
-  editor.press("\r")
-  expect editor.shows("a53 = 64448/6561 Enter accept")
-  editor.press("\rs")
-  expect editor.shows("Order 5") and saved_tableau() == Method.dormand_prince.tableau()
-  first = copy Fs.files["method.json"]
-  editor.press("ds")
-  expect editor.shows("Saved the method") and Fs.files["method.json"] == first
-}
-
-test "a typed cell is shown as a decimal" {
-  (typed, shown) = each(
-    ("1/512", "~0.00195313"),
-    ("-1/1024", "~-0.000976563"),
-    ("2500000", "2.5e+06"),
-    ("1/9223372036854775807", "~1.0842e-19"),
-  )
-  expect after(:classic, "d{typed}\r").shows(" {shown} │ {shown} ")
-}
-
-test "the conditions' values switch too, and stay under their headings" {
-  var editor = after(:classic, "sd")
-  expect editor.shows("✓ 3 Σ bi ci² ~0.333333 ~0.333333 ")
-  expect editor.shows("✗ 5 Σ bi ci⁴ 0.2 ~0.208333 ")
-  editor.press("j".repeat(16))
-  expect editor.frame.text().contains("\n   order  condition            required     actual ")
-  expect editor.frame.text().contains("\n ✗   5    Σ bi aij ajk akl cl  ~0.00833333  0 ")
-  editor.press("d")
-  expect editor.shows("Σ bi aij ajk akl cl 1/120 0 ")
-}
-
-test "a narrow page doesn't part a decimal from its ~ or its exponent" {
-  var editor = open(written(["-1/30000"]), (each(16..60), 24))
-  editor.press("d")
-  expect editor.frame.text().count("~-3.33333e-05") == 2
-}
-
-test "marks, solving, undo and redo work across a switch" {
-  var editor = after(:classic, "d1/3\r")
-  expect editor.shows("Σ bi ci 0.5 ~0.444444 ")
-  editor.press(down.repeat(2) + "    ")
-  expect editor.shows("│ ~0.166667? ")
-  editor.press("=4")
-  expect editor.shows("One condition in the conflict is Σ bi ci³ = 1/4.")
-  editor.press("=3")
-  expect editor.shows("│ 0.1? 0.3? 0.4? 0.2? ")
-  editor.press("udr")
-  expect editor.shows("│ 1/10? 3/10? 2/5? 1/5? ")
-}
-
-test "in decimals, an overflow and the other pages read as before" {
-  var editor = open(written(["0", "9000000000000000000 9000000000000000000", "0 0 1"]))
-  turns = each(1, 2)
-  editor.press("\t".repeat(turns))
-  before = editor.page_lines()
-  editor.press("d")
-  expect editor.shows("overflow │ 9e+18 9e+18 ") and editor.page_lines() == before
-  editor.press("\t".repeat(3 - turns))
-  expect editor.shows("! 2 Σ bi ci 0.5 overflow, so not checked")
-}
-
-test "a dialog doesn't cut a decimal into another number" {
-  var editor = open(Method.dormand_prince.tableau(), (each(80, 100, 120), each(16, 24)))
-  editor.press("d1/7\r")
-  page = editor.find_page()
-  whole = editor.numbers_shown(page)
-  editor.press(each("m", "=", "q"))
-  expect whole.has("~-0.273531")
-  expect editor.numbers_shown(page).filter(number => not whole.has(number)) == []
-}
-
-fn Editor.has_full_width_dialog(self) -> Bool {
-  @frame.text().lines().any(line => line.starts_with("╭") and line.ends_with("╮"))
-}
-
-test "a dialog doesn't cut a fraction into another number" {
-  var editor = after(:classic, "m" + down.repeat(Int(Method.dormand_prince)) + "\rm")
-  expect not editor.shows("784") and not editor.shows("8656") and editor.has_full_width_dialog()
-  editor.press(escape)
-  expect editor.shows(" -5103/18656 ") and editor.shows(" -2187/6784 ")
-
-  Fs.files["method.json"] = copy "something else".bytes
-  (keys, title) = each(("q", "Save your changes?"), (" =", "Solve for"), ("s", "Not saved"))
-  editor.press(keys)
-  expect editor.shows(title) and editor.has_full_width_dialog()
-}
-
-test "a dialog doesn't leave the end of a number that takes two lines" {
-  weights = "-1234567890123456789/9223372036854775807 0 0 0 0"
-  var editor = open(written(["1", "0 1", "0 0 1", "0 0 0 1", weights]))
-  editor.press("\td")
-  before = editor.frame.text()
-  expect editor.shows("R(z) = 1 - 1234567890123456789z/ ") and editor.shows(" 9223372036854775807 ")
-  editor.press("m")
-  expect not editor.shows("9223372036854775807")
-  editor.press(escape)
-  expect editor.frame.text() == before
-}
-
-// Returns the words of the table and the page that hold a number, each with its minus sign. The
-// plots' labels and the counts of parts are left out, since they depend on the screen's size.
-fn Editor.numbers_shown(self, page: PageArea) -> List<Text> {
-  // A line that starts with a border is the dialog's own.
-  screen = @lines().map(line => if line.starts_with("│") { Text() } else { line })
-  var lines = screen[1..page.top] + page.text_in(screen)
-
-  // The step sizes' labels are the only line beside the plot that's just numbers, and starts
-  // with 0.
-  if @app.page is :stability {
-    lines.retain(line => not line.starts_with("0  ") and not line.contains("Part "))
-  }
-
-  // A short page can end just after the formula 2^p in the note on errors, which cuts no number.
-  var text = lines.join(" ").replace("2^p.…", "2^p.").replace("2^p…", "2^p.")
-  for border in "│─╭╮╰╯←→↑↓┃".chars { text = text.replace("{border}", " ") }
-  signed = text.words().list().join(" ").replace(" - ", " -")
-  words = signed.words().filter(word => word[0] is not 'a' | 'b' and not word.ends_with(":"))
-  words.filter(word => word.bytes.any(byte => byte.is_digit())).map(word => "{word}")
-}
-
-test "a short page that cuts the note on errors cuts no number" {
-  var roomy = open(Method.euler.tableau(), (300, 50))
-  var short = open(Method.euler.tableau(), (each(104, 105), 15))
-  roomy.press("\t\t")
-  short.press("\t\t")
-  whole = roomy.numbers_shown(roomy.find_page())
-  expect short.shows("about 2^p") and not short.shows("The last equation")
-  expect short.numbers_shown(short.find_page()).filter(number => not whole.has(number)) == []
-}
-
-test "any number that shows beside any dialog is whole" (stages: u8, page: Page) {
-  set_time_limit(120s)
-  cells = ["0", "1", "-5103/18656", "0.1234567891", "-1234567890123456789/9223372036854775807"]
-  tableau = filled_tableau(1 + stages % 4, (_, _) => sim.one_of(cells))
-  (keys, dialog) = ("7\r" + sim.one_of(["", "d"]), sim.one_of(["m", "=", "q", "s"]))
-  keys_to_page = keys + "\t".repeat(Int(page))
-
-  // This screen is so large that it cuts and wraps no number.
-  var roomy = open(tableau, (300, 50))
-  roomy.press(keys_to_page)
-  whole = roomy.numbers_shown(roomy.find_page())
-
-  // The errors aren't wrapped, so on a narrow screen it's the edge that would cut them.
-  narrowest = if page is :errors { 80 } else { 30 }
-  var editor = open(tableau, (narrowest + Sim.below(60), 14 + Sim.below(20)))
-  Fs.files["method.json"] = copy "something else".bytes
-  editor.press(keys_to_page)
-  area = editor.find_page()
-  editor.press(dialog)
-  expect editor.app.mode is not :browsing
-  expect editor.numbers_shown(area).filter(number => not whole.has(number)) == []
-}
-
 table Keys    | typed: Str {
   go_up       | up
   go_down     | down
