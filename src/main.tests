@@ -1,6 +1,7 @@
 // These tests run the real main on a fake terminal. Time is simulated, so waiting takes no time.
 import sockets { FakeSignals }
 import system { FakeDisk, FakeEnv, FakeLog, FakeStdin, FakeStdout }
+import tasks
 import unix { FakeTerminal }
 
 with Env = FakeEnv.new(),
@@ -77,4 +78,38 @@ test "a file that isn't a method is left alone" {
   Fs.files["method.json"] = copy "shopping list".bytes
   expect main() == 1 and Fs.files["method.json"] == "shopping list"
   expect Log.lines.any(line => line.contains("isn't a method"))
+}
+
+test "a folder is refused" {
+  run_as_written()
+  io.make_folders("f")
+  Env.arguments = ["f"]
+  expect main() == 1 and Log.lines == [`butcher: can't read "f": it's a folder`]
+}
+
+test "a file in a missing folder opens as the classic method" {
+  run_as_written()
+  Env.arguments = ["no/m.json"]
+  Stdin.after(1s, "q")
+  expect main() == 0 and Stdout.out.contains("Classic")
+  expect Stdout.out.contains("new: no/m.json")
+}
+
+test "after overwriting someone else's change, q ends it with success" {
+  run_as_written()
+  Fs.files["method.json"] = copy `{"a": [[], ["1/2"]], "b": ["0", "1"]}`.bytes
+  Stdin.after(1s, "1\r")
+  Stdin.after(3s, "qs")
+  Stdin.after(4s, "y")
+  Stdin.after(5s, "q")
+  (code, _) = tasks.all(
+    () => main(),
+    () => {
+      _ = tasks.sleep(2s)
+      io.save("method.json", `{"a": [[]], "b": ["1"]}`)
+    },
+  )
+
+  expect code == 0 and Stdout.out.contains("overwrite")
+  expect saved.decode(Fs.files["method.json"]) == methods.written(["1", "0 1"])
 }

@@ -9,7 +9,7 @@ import ../grid_view
 import ../helpers { filled_tableau }
 import ../methods { Method, written }
 import ../notation { Notation }
-import ./editor { Editor, after, down, open, right }
+import ./editor { Editor, PageArea, after, down, open, right }
 
 with Fs, Disk, FileInfo, FileControl = FakeDisk.new()
 
@@ -87,6 +87,13 @@ fn classic_in_decimals(weights: Str) -> Editor {
   var editor = open(written(["1/2", "0 1/2", "0 0 1", weights]))
   editor.press("d")
   editor
+}
+
+// Returns what's drawn to the right of the list, with its heading.
+fn Editor.tree_lines(self) -> List<Text> {
+  page = @find_page()
+  beside = PageArea { ..page, start: page.end, end: @frame.columns }
+  beside.text_in(@lines()).map(line => "{line.trim()}").filter(line => not line.is_empty())
 }
 
 // Returns the selected condition's required and actual values, as the screen has them.
@@ -186,6 +193,20 @@ test "n goes round the conditions that don't hold" {
   expect after(:classic, "k" + down).app.selected == 0
   expect after(:classic, "j".repeat(20)).app.selected == 16
   expect after(:butcher, "n").shows("All 17 conditions hold.")
+}
+
+test "a click selects a condition, and shows its tree" {
+  var editor = after(:classic, "")
+  editor.click("Errors")
+  editor.click("Conditions")
+  editor.click("Σ bi aij cj ")
+  expect explain.formula(editor.app.selected_condition().tree) == "Σ bi aij cj"
+  expect editor.tree_lines() == ["tree", "●", "│", "j", "│", "i"]
+}
+
+test "the tree is left out below 76 columns" {
+  expect open(Method.classic.tableau(), (76, 24)).tree_lines() == ["tree", "i"]
+  expect open(Method.classic.tableau(), (75, 24)).tree_lines() == []
 }
 
 test "a long row of cells is written as a range" {

@@ -3,7 +3,7 @@ import system { FakeDisk }
 import extra/term_ui as ui
 import ../helpers { filled_tableau }
 import ../methods { Method, written }
-import ./editor { after, delete, down, escape, left, open, right, up }
+import ./editor { after, delete, down, escape, left, open, open_saved, right, up }
 
 with Fs, Disk, FileInfo, FileControl = FakeDisk.new()
 
@@ -45,6 +45,18 @@ test "text that's refused stays on the screen, to be corrected" {
   expect editor.app.analysis.tableau == written(["1/3", "0 1"]) and not editor.shows("denominator")
   expect after(:midpoint, "99999999999999999999\r").shows("Overflow")
   expect not after(:midpoint, "1q").session.has_quit()
+}
+
+test "a paste is taken only while a value is being typed" {
+  var editor = open_saved(written(["1/2", "0 1"]))
+  before = editor.frame.text()
+  editor.paste("x1/3")
+  expect editor.frame.text() == before
+  editor.press("1")
+  editor.paste("/3")
+  editor.press("\r")
+  expect editor.app.analysis.tableau == written(["1/3", "0 1"])
+  expect editor.shows("✗ 2 Σ bi ci 1/2 1/3 ")
 }
 
 test "a node that overflows says so" {

@@ -2,6 +2,7 @@
 import system { FakeDisk }
 import extra/term_ui as ui
 import extra/tui { Frame }
+import ../analysis { Analysis }
 import ../app { App }
 import ../document
 import ../methods { Method }
@@ -18,17 +19,30 @@ pub const escape = "\x1b"
 
 with Fs, Disk, FileInfo, FileControl = FakeDisk.new()
 
+pub fn saved_tableau() -> Tableau { saved.decode(Fs.files["method.json"]) }
+
+// Writes the editor's file, as something else might.
+pub fn write_file(tableau: Tableau) {
+  Fs.files["method.json"] = saved.encode(Analysis.of(tableau)).into_bytes()
+}
+
 pub data Editor { app: App, session: ui.Session, frame: Frame }
 
-pub fn open(tableau: Tableau, size: (Int, Int) = (80, 24)) -> Editor {
+pub fn open(tableau: Tableau, size: (Int, Int) = (80, 24), path: Path = "method.json") -> Editor {
   var editor = Editor {
-    app: App.new(document.open("method.json", if_missing: tableau)),
+    app: App.new(document.open(path, if_missing: tableau)),
     session: ui.Session.new(size),
     frame: Frame.new(size),
   }
 
   editor.press("")
   editor
+}
+
+// Opens a file that already has this table.
+pub fn open_saved(tableau: Tableau) -> Editor {
+  write_file(tableau)
+  open(Method.classic.tableau())
 }
 
 pub fn after(method: Method, keys: Str) -> Editor {
@@ -42,6 +56,19 @@ pub fn Editor.press(edit self, keys: Str) {
   @frame = @session.render((edit provider) => with ui.View = edit provider { view.show(edit @app) })
 }
 
+pub fn Editor.paste(edit self, text: Str) { @press("\x1b[200~{text}\x1b[201~") }
+
+// Clicks the first place where the screen has this text.
+pub fn Editor.click(edit self, text: Str) {
+  for row, line in @lines() {
+    column = column_of(line, text) else continue
+    @press("\x1b[<0;{column + 1};{row + 1}M\x1b[<0;{column + 1};{row + 1}m")
+    return
+  }
+
+  panic("{text} isn't on the screen")
+}
+
 // Wherever the screen has a run of spaces or a line break, `text` has one space.
 pub fn Editor.shows(self, text: Str) -> Bool {
   @frame.text().words().list().join(" ").contains(text)
@@ -52,8 +79,6 @@ pub fn Editor.marked(self) -> Text {
   cells = @app.marks.keys().sorted_by(cell => (cell.row, cell.column))
   cells.map(cell => @app.analysis.tableau.name_of(cell)).join(" ")
 }
-
-pub fn saved_tableau() -> Tableau { saved.decode(Fs.files["method.json"]) }
 
 pub fn Editor.lines(self) -> List<Text> { @frame.text().lines().map(line => "{line}") }
 

@@ -79,6 +79,14 @@ test "the plot zooms, and f fits it again" {
   expect after(:classic, "\tooof").frame.text() == fitted
 }
 
+test "zooming in stops after 100 steps" {
+  fitted = after(:classic, "\t").frame.text()
+  var editor = after(:classic, "\t" + "i".repeat(105) + "o".repeat(99))
+  expect editor.frame.text() != fitted
+  editor.press("o")
+  expect editor.frame.text() == fitted
+}
+
 test "the positive real axis is solid where it's stable" {
   var island = open(written(["1", "2 -1"]))
   island.press("\tooooo")
