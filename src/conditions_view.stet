@@ -6,11 +6,10 @@ import ./conditions { Condition, Outcome, Verdict }
 import ./decimals
 import ./explain
 import ./notation { Notation }
+import ./styles { muted }
 import ./tableau { Tableau }
 import ./trees { Tree }
 import ./wrapping
-
-const muted = Style { dim: true }
 
 // A narrower page leaves the tree out.
 const columns_for_tree = 76

@@ -3,8 +3,8 @@ import printf
 import extra/term_ui as ui
 import extra/tui { Run, Style }
 import ./experiments { Measurement, end_time, step_counts, step_size }
+import ./styles { muted }
 
-const muted = Style { dim: true }
 const equation_width = 15
 const column_width = 11
 

@@ -2,6 +2,7 @@
 // rule.
 import extra/tui { Frame, Style }
 import ./notation { Notation }
+import ./styles { muted }
 import ./tableau { Cell, Tableau }
 
 // Decimals are set closer, or Dormand-Prince wouldn't fit in 80 columns as its fractions do.
@@ -12,8 +13,6 @@ table gap(notation: Notation) -> Size {
 
 // The column on each side that's kept for the arrows, so that none covers a digit.
 const edge = 1
-
-const margin = Style { dim: true }
 
 // Returns how many lines the whole tableau takes.
 pub fn height(tableau: Tableau) -> Size { tableau.stages() + 2 }
@@ -43,12 +42,12 @@ pub fn draw(
   origin = edge - left
 
   rule = "─".repeat(rule_column) + "┼" + "─".repeat(width - rule_column)
-  frame.put(origin, stages - top, rule, margin)
+  frame.put(origin, stages - top, rule, muted)
   for row in 0..=stages {
     line = line_of(row, stages) - top
-    frame.put(origin + rule_column, line, "│", margin)
+    frame.put(origin + rule_column, line, "│", muted)
     if row < stages {
-      put_number(edit frame, origin + rule_column - 1, line, nodes[row], margin)
+      put_number(edit frame, origin + rule_column - 1, line, nodes[row], muted)
     }
 
     for column in 0..row {
@@ -65,10 +64,10 @@ pub fn draw(
   }
 
   last_column = frame.columns - 1
-  if top > 0 { frame.put(last_column, 0, "↑", margin) }
-  if top + frame.rows < height(tableau) { frame.put(last_column, frame.rows - 1, "↓", margin) }
-  if left > 0 { frame.put(0, frame.rows / 2, "←", margin) }
-  if left + room < width { frame.put(last_column, frame.rows / 2, "→", margin) }
+  if top > 0 { frame.put(last_column, 0, "↑", muted) }
+  if top + frame.rows < height(tableau) { frame.put(last_column, frame.rows - 1, "↓", muted) }
+  if left > 0 { frame.put(0, frame.rows / 2, "←", muted) }
+  if left + room < width { frame.put(last_column, frame.rows / 2, "→", muted) }
 }
 
 fn cell_text(tableau: Tableau, notation: Notation, marks: Set<Cell>, cell: Cell) -> Text {

@@ -3,8 +3,8 @@ import printf
 import extra/tui { Frame, Style }
 import ./lattice { Lattice }
 import ./stability { Coverage, Stability }
+import ./styles { muted }
 
-const muted = Style { dim: true }
 const region_style = Style { color: :blue }
 const stable_style = Style { color: :green, bold: true }
 

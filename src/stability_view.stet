@@ -3,9 +3,9 @@ import extra/term_ui as ui
 import extra/tui { Frame, Run, Style }
 import ./plot
 import ./stability { Stability, StepRange }
+import ./styles { muted }
 import ./wrapping
 
-const muted = Style { dim: true }
 const gap = 2
 
 // Returns how many parts the text beside the plot is shown in.

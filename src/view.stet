@@ -11,6 +11,7 @@ import ./grid_view
 import ./methods { Method }
 import ./solver_messages
 import ./stability_view
+import ./styles { muted }
 import ./tableau { Cell }
 
 // This runs again after every key, so it changes the state only inside a handler.
@@ -63,7 +64,7 @@ fn title_line(app: App) {
   ui.row(gap: 3, padding: (1, 0), () => {
     ui.label(conditions_view.order_text(app.analysis.verdict), style: Style { bold: true })
     ui.label(name, width: :fill)
-    ui.label(file_status(app), style: Style { dim: true }, width: :at_most(26))
+    ui.label(file_status(app), style: muted, width: :at_most(26))
   })
 }
 
@@ -99,7 +100,7 @@ fn grid(app: App, max_rows: Size) {
 fn page_titles(edit app: App) {
   ui.row(() => {
     for page in Page.all {
-      ui.label("─", style: Style { dim: true })
+      ui.label("─", style: muted)
       ui.row(() => {
         ui.label(" {page.title} ", style: Style { reverse: page == app.page })
         if ui.is_clicked() { app.open_page(page) }
@@ -107,15 +108,15 @@ fn page_titles(edit app: App) {
     }
 
     ui.canvas(height: :fixed(1), (edit frame) => {
-      frame.put(0, 0, "─".repeat(frame.columns), Style { dim: true })
+      frame.put(0, 0, "─".repeat(frame.columns), muted)
       help = page_help(app.page)
       start = max(frame.columns - help.size - 1, 1)
-      frame.put(start, 0, help, Style { dim: true })
+      frame.put(start, 0, help, muted)
 
       // This mustn't show behind the dialog for quitting, where d discards the changes.
       switch = " d {app.notation.other().name} "
       if app.mode is :browsing and switch.size < start {
-        frame.put(start - switch.size, 0, switch, Style { dim: true })
+        frame.put(start - switch.size, 0, switch, muted)
       }
     })
   })
@@ -192,7 +193,7 @@ fn bottom_lines(edit app: App) {
           text: " {name} = {app.analysis.tableau.at(app.cursor)}",
           style: Style { bold: true },
         },
-        tui.Run { text: "   {cell_help(app)}", style: Style { dim: true } },
+        tui.Run { text: "   {cell_help(app)}", style: muted },
       ],
       wraps: false,
     )
@@ -201,7 +202,7 @@ fn bottom_lines(edit app: App) {
   match app.notice {
     some(:news(text)) => ui.text(" {text}", style: Style { color: :green })
     some(:problem(text)) => ui.text(" {text}", style: Style { color: :red, bold: true })
-    none => ui.label(key_help(app), style: Style { dim: true })
+    none => ui.label(key_help(app), style: muted)
   }
 }
 
