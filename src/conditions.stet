@@ -18,6 +18,15 @@ pub type Outcome = holds | differs(Fraction) | overflow
 
 pub data Condition { tree: Tree, required: Fraction, outcome: Outcome }
 
+// Returns what the sum comes to, or none if it overflowed.
+pub fn Condition.actual(self) -> Fraction? {
+  match @outcome {
+    :holds => @required
+    :differs(value) => value
+    :overflow => none
+  }
+}
+
 // An order of 0 means that not even the first condition holds.
 pub data Verdict { conditions: List<Condition>, order: Int }
 

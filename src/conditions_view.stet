@@ -15,6 +15,9 @@ import ./wrapping
 const columns_for_tree = 76
 const tree_width = 8
 
+// The longest formula is Σ bi aij ajk akl cl, and two spaces follow it.
+const formula_width = 21
+
 // The cells start at this column, after their label.
 const cells_column = 16
 
@@ -66,7 +69,7 @@ pub fn show(
     width = max(columns - 3 - if has_tree { tree_width + 1 } else { 0 }, 1)
     ui.column(width: :fill, () => {
       required = "required".pad_end(required_width(notation))
-      ui.label("  order  {"condition".pad_end(21)}{required}actual", style: muted)
+      ui.label("  order  {"condition".pad_end(formula_width)}{required}actual", style: muted)
       now_selected = ui.list("conditions", listed.size, selected, takes_focus: false, position => {
         condition = listed[position]
         values = wrapping.wrap(value_runs(condition, notation), width, is_behind_dialog)
@@ -93,14 +96,9 @@ fn value_runs(condition: Condition, notation: Notation) -> List<Run> {
   // Decimals can't show a miss that's lost in their rounding.
   is_near_miss = outcome is :differs(missed) and decimals.round_alike(required, missed)
   used: Notation = if is_near_miss { :fractions } else { notation }
-  actual: Text = match outcome {
-    :holds => used.write(required)
-    :differs(value) => used.write(value)
-    :overflow => "overflow, so not checked"
-  }
-
+  actual = condition.actual().map(value => used.write(value)) else "overflow, so not checked"
   color = Style { color: color_of(outcome) }
-  formula = explain.formula(tree).pad_end(21)
+  formula = explain.formula(tree).pad_end(formula_width)
   required_text = used.write(required).pad_end(required_width(notation))
   [
     Run { text: mark_of(outcome), style: color },

@@ -94,10 +94,10 @@ fn results_of(analysis: Analysis) -> Results {
 }
 
 fn condition_result(tableau: Tableau, condition: Condition) -> ConditionResult {
-  (outcome, actual): (Text, Text?) = match condition.outcome {
-    :holds => ("holds", "{condition.required}")
-    :differs(value) => ("fails", "{value}")
-    :overflow => ("overflow", none)
+  outcome: Text = match condition.outcome {
+    :holds => "holds"
+    :differs(_) => "fails"
+    :overflow => "overflow"
   }
 
   ConditionResult {
@@ -105,7 +105,7 @@ fn condition_result(tableau: Tableau, condition: Condition) -> ConditionResult {
     sum: explain.formula(condition.tree),
     outcome,
     required: "{condition.required}",
-    actual,
+    actual: condition.actual().map(value => "{value}"),
     cells: explain.cell_names(tableau, condition.tree),
   }
 }
