@@ -6,6 +6,7 @@ import ./conditions { Condition, Outcome, Verdict }
 import ./decimals
 import ./explain
 import ./notation { Notation }
+import ./parts { Part, part_of }
 import ./styles { muted }
 import ./tableau { Tableau }
 import ./trees { Tree }
@@ -77,8 +78,9 @@ pub fn show(
         if condition.outcome is not :holds {
           lines = cell_lines(analysis.tableau, condition.tree, width - cells_column)
           room = max(rows - 1 - values.size, 1)
-          show_cells(lines, room, if position == selected { part } else { 0 })
-          if position == selected { parts = lines.size.ceil_div(room) }
+          shown = part_of(lines, room, if position == selected { part } else { 0 })
+          show_cells(shown)
+          if position == selected { parts = shown.count }
         }
       })
     })
@@ -121,14 +123,12 @@ fn cell_lines(tableau: Tableau, tree: Tree, width: Int) -> List<Text> {
   lines + [line]
 }
 
-fn show_cells(lines: [Text], room: Size, part: Size) {
-  parts = lines.chunks(room).list()
-  shown = min(part, parts.size - 1)
-  label: Text = if parts.size == 1 { "cells: " } else { "cells {shown + 1}/{parts.size}: " }
+fn show_cells(part: Part<Text>) {
+  label: Text = if part.count == 1 { "cells: " } else { "cells {part.number}/{part.count}: " }
   ui.row(() => {
     ui.label(label, style: muted, align: :right, width: :fixed(cells_column))
     ui.column(width: :fill, () => {
-      for line in parts[shown] { ui.label(line) }
+      for line in part.lines { ui.label(line) }
     })
   })
 }

@@ -1,6 +1,7 @@
 // The page that shows where the method is stable.
 import extra/term_ui as ui
 import extra/tui { Frame, Run, Style }
+import ./parts { part_of }
 import ./plot
 import ./stability { Stability, StepRange }
 import ./styles { muted }
@@ -17,13 +18,13 @@ pub fn show(stability: Stability, zoom: Int, part: Size, is_behind_dialog: Bool)
 
     // If it takes more than one part, the last row says so.
     room = if lines.size <= rows { rows } else { max(rows - 1, 1) }
-    parts = lines.size.ceil_div(room)
-    shown = min(part, parts - 1)
+    shown = part_of(lines, room, part)
+    parts = shown.count
     ui.canvas((edit frame) => plot.draw_region(edit frame, stability, zoom))
     ui.canvas(width: :fixed(width), (edit frame) => {
-      for row, line in lines[shown * room..].first_items(room) { frame.put_row(0, row, line) }
+      for row, line in shown.lines { frame.put_row(0, row, line) }
       if parts > 1 {
-        frame.put(0, room, "Part {shown + 1} of {parts}. j/k for more.", muted)
+        frame.put(0, room, "Part {shown.number} of {parts}. j/k for more.", muted)
       }
     })
   }))
