@@ -1,7 +1,7 @@
-// The page that lists the order conditions.
+// The page that lists the order conditions, and its keys.
 import extra/term_ui as ui
 import extra/tui { Run, Style }
-import ./analysis { Analysis }
+import ./app { App }
 import ./conditions { Condition, Outcome, Verdict }
 import ./decimals
 import ./explain
@@ -11,6 +11,8 @@ import ./styles { muted }
 import ./tableau { Tableau }
 import ./trees { Tree }
 import ./wrapping
+
+pub const key_help = " j/k select  n next failure "
 
 // A narrower page leaves the tree out.
 const columns_for_tree = 76
@@ -53,42 +55,57 @@ table required_width(notation: Notation) -> Size {
   :decimals  => 13
 }
 
-// Returns the position of the selected condition, which the list's own keys and the mouse change,
-// and how many parts its cells are shown in. A part is as many lines as the page has room for.
-pub fn show(
-  analysis: Analysis,
-  notation: Notation,
-  selected: Size,
-  part: Size,
-  is_behind_dialog: Bool,
-) -> (Size, Size) {
-  listed = analysis.verdict.conditions
-  var now_selected = selected, parts = 1
+pub fn show(edit app: App) {
   ui.with_size((columns, rows) => ui.row(height: :fill, gap: 1, padding: (1, 0), () => {
     // This leaves out the padding, the list's scrollbar, and the tree with its gap.
     has_tree = columns >= columns_for_tree
     width = max(columns - 3 - if has_tree { tree_width + 1 } else { 0 }, 1)
     ui.column(width: :fill, () => {
-      required = "required".pad_end(required_width(notation))
-      ui.label("  order  {"condition".pad_end(formula_width)}{required}actual", style: muted)
-      now_selected = ui.list("conditions", listed.size, selected, takes_focus: false, position => {
-        condition = listed[position]
-        values = wrapping.wrap(value_runs(condition, notation), width, is_behind_dialog)
-        for line in values { ui.styled_text(line, width: :fixed(width)) }
-        if condition.outcome is not :holds {
-          lines = cell_lines(analysis.tableau, condition.tree, width - cells_column)
-          room = max(rows - 1 - values.size, 1)
-          shown = part_of(lines, room, if position == selected { part } else { 0 })
-          show_cells(shown)
-          if position == selected { parts = shown.count }
-        }
-      })
+      show_heading(app.notation)
+      show_list(edit app, width, rows: max(rows - 1, 0))
     })
 
-    if has_tree { show_tree(listed[selected].tree) }
+    if has_tree { show_tree(app.selected_condition().tree) }
   }))
+}
 
-  (now_selected, parts)
+fn show_heading(notation: Notation) {
+  required = "required".pad_end(required_width(notation))
+  ui.label("  order  {"condition".pad_end(formula_width)}{required}actual", style: muted)
+}
+
+fn show_list(edit app: App, width: Size, rows: Size) {
+  var selected_parts = 1
+  count = app.analysis.verdict.conditions.size
+  chosen = ui.list("conditions", count, app.selected, takes_focus: false, position => {
+    parts = show_condition(app, position, width, rows)
+    if position == app.selected { selected_parts = parts }
+  })
+
+  // The list has keys of its own, and takes the mouse.
+  app.select(chosen)
+  if app.mode is :browsing { page_keys(edit app, selected_parts) }
+}
+
+// j and k go through the parts of the selected condition's cells before they leave it.
+fn page_keys(edit app: App, parts: Size) {
+  if ui.is_pressed(:char('j')) and not app.turn_part(1, parts) { app.select(app.selected + 1) }
+  if ui.is_pressed(:char('k')) and not app.turn_part(-1, parts) { app.select(app.selected - 1) }
+  if ui.is_pressed(:char('n')) { app.select_next_failure() }
+}
+
+// Returns how many parts its cells are shown in. A part has the rows that its values leave.
+fn show_condition(app: App, position: Size, width: Size, rows: Size) -> Size {
+  condition = app.analysis.verdict.conditions[position]
+  values = wrapping.wrap(value_runs(condition, app.notation), width, app.has_dialog())
+  for line in values { ui.styled_text(line, width: :fixed(width)) }
+  if condition.outcome is :holds { return 1 }
+
+  lines = cell_lines(app.analysis.tableau, condition.tree, width - cells_column)
+  wanted = if position == app.selected { app.part } else { 0 }
+  part = part_of(lines, room: max(rows - values.size, 1), wanted)
+  show_cells(part)
+  part.count
 }
 
 // These are wrapped if they don't fit, since part of a fraction would mislead.

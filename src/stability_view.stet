@@ -1,35 +1,44 @@
-// The page that shows where the method is stable.
+// The page that shows where the method is stable, and its keys.
 import extra/term_ui as ui
 import extra/tui { Frame, Run, Style }
-import ./parts { part_of }
+import ./app { App }
+import ./parts { Part, part_of }
 import ./plot
 import ./stability { Stability, StepRange }
 import ./styles { muted }
 import ./wrapping
 
+pub const key_help = " i/o zoom in/out  f fit "
+
 const gap = 2
 
-// Returns how many parts the text beside the plot is shown in.
-pub fn show(stability: Stability, zoom: Int, part: Size, is_behind_dialog: Bool) -> Size {
-  var parts = 1
+pub fn show(edit app: App) {
   ui.with_size((columns, rows) => ui.row(height: :fill, gap: gap, padding: (1, 0), () => {
     width = max((columns - 2 - gap) * 4 / 9, 1)
-    lines = text_lines(stability, zoom, width, is_behind_dialog)
+    lines = text_lines(app.analysis.stability, app.zoom, width, app.has_dialog())
 
     // If it takes more than one part, the last row says so.
     room = if lines.size <= rows { rows } else { max(rows - 1, 1) }
-    shown = part_of(lines, room, part)
-    parts = shown.count
-    ui.canvas((edit frame) => plot.draw_region(edit frame, stability, zoom))
-    ui.canvas(width: :fixed(width), (edit frame) => {
-      for row, line in shown.lines { frame.put_row(0, row, line) }
-      if parts > 1 {
-        frame.put(0, room, "Part {shown.number} of {parts}. j/k for more.", muted)
-      }
-    })
+    part = part_of(lines, room, app.part)
+    ui.canvas((edit frame) => plot.draw_region(edit frame, app.analysis.stability, app.zoom))
+    ui.canvas(width: :fixed(width), (edit frame) => draw_text(edit frame, part, room))
+    if app.mode is :browsing { page_keys(edit app, part.count) }
   }))
+}
 
-  parts
+fn page_keys(edit app: App, parts: Size) {
+  if ui.is_pressed(:char('j')) { _ = app.turn_part(1, parts) }
+  if ui.is_pressed(:char('k')) { _ = app.turn_part(-1, parts) }
+  if ui.is_pressed(:char('i')) { app.zoom_by(1) }
+  if ui.is_pressed(:char('o')) { app.zoom_by(-1) }
+  if ui.is_pressed(:char('f')) { app.reset_zoom() }
+}
+
+fn draw_text(edit frame: Frame, part: Part<List<Run>>, room: Size) {
+  for row, line in part.lines { frame.put_row(0, row, line) }
+  if part.count > 1 {
+    frame.put(0, room, "Part {part.number} of {part.count}. j/k for more.", muted)
+  }
 }
 
 // The stable step sizes come before R(z), which can be very long.

@@ -1,4 +1,4 @@
-// What the screen shows, and what each key does.
+// What the screen shows around the open page, and the keys that work on every page.
 import extra/term_ui as ui
 import extra/tui { Style }
 import ./app { App, Page }
@@ -25,8 +25,8 @@ pub fn show(edit app: App) {
     if app.mode is :browsing { editing_keys(edit app) }
     page_titles(edit app)
     match app.page {
-      :conditions => conditions_page(edit app)
-      :stability => stability_page(edit app)
+      :conditions => conditions_view.show(edit app)
+      :stability => stability_view.show(edit app)
       :errors => errors_view.show(app.analysis.measurements)
     }
 
@@ -123,29 +123,9 @@ fn page_titles(edit app: App) {
 }
 
 table page_help(page: Page) -> Str {
-  :conditions => " j/k select  n next failure "
-  :stability  => " i/o zoom in/out  f fit "
+  :conditions => conditions_view.key_help
+  :stability  => stability_view.key_help
   :errors     => ""
-}
-
-fn conditions_page(edit app: App) {
-  (selected, parts) =
-    conditions_view.show(app.analysis, app.notation, app.selected, app.part, app.has_dialog())
-  app.select(selected)
-  if app.mode is not :browsing { return }
-  if ui.is_pressed(:char('j')) and not app.turn_part(1, parts) { app.select(selected + 1) }
-  if ui.is_pressed(:char('k')) and not app.turn_part(-1, parts) { app.select(selected - 1) }
-  if ui.is_pressed(:char('n')) { app.select_next_failure() }
-}
-
-fn stability_page(edit app: App) {
-  parts = stability_view.show(app.analysis.stability, app.zoom, app.part, app.has_dialog())
-  if app.mode is not :browsing { return }
-  if ui.is_pressed(:char('j')) { _ = app.turn_part(1, parts) }
-  if ui.is_pressed(:char('k')) { _ = app.turn_part(-1, parts) }
-  if ui.is_pressed(:char('i')) { app.zoom_by(1) }
-  if ui.is_pressed(:char('o')) { app.zoom_by(-1) }
-  if ui.is_pressed(:char('f')) { app.reset_zoom() }
 }
 
 fn editing_keys(edit app: App) {
