@@ -9,8 +9,8 @@ import ./notation { Notation }
 import ./parts { Part, part_of }
 import ./styles { muted }
 import ./tableau { Tableau }
+import ./text_area { TextArea }
 import ./trees { Tree }
-import ./wrapping
 
 pub const key_help = " j/k select  n next failure "
 
@@ -62,7 +62,7 @@ pub fn show(edit app: App) {
     width = max(columns - 3 - if has_tree { tree_width + 1 } else { 0 }, 1)
     ui.column(width: :fill, () => {
       show_heading(app.notation)
-      show_list(edit app, width, rows: max(rows - 1, 0))
+      show_list(edit app, TextArea.new(app, width, rows: max(rows - 1, 0)))
     })
 
     if has_tree { show_tree(app.selected_condition().tree) }
@@ -74,11 +74,11 @@ fn show_heading(notation: Notation) {
   ui.label("  order  {"condition".pad_end(formula_width)}{required}actual", style: muted)
 }
 
-fn show_list(edit app: App, width: Size, rows: Size) {
+fn show_list(edit app: App, area: TextArea) {
   var selected_parts = 1
   count = app.analysis.verdict.conditions.size
   chosen = ui.list("conditions", count, app.selected, takes_focus: false, position => {
-    parts = show_condition(app, position, width, rows)
+    parts = show_condition(app, position, area)
     if position == app.selected { selected_parts = parts }
   })
 
@@ -95,15 +95,15 @@ fn page_keys(edit app: App, parts: Size) {
 }
 
 // Returns how many parts its cells are shown in. A part has the rows that its values leave.
-fn show_condition(app: App, position: Size, width: Size, rows: Size) -> Size {
+fn show_condition(app: App, position: Size, area: TextArea) -> Size {
   condition = app.analysis.verdict.conditions[position]
-  values = wrapping.wrap(value_runs(condition, app.notation), width, app.has_dialog())
-  for line in values { ui.styled_text(line, width: :fixed(width)) }
+  values = area.wrap_or_hide(value_runs(condition, app.notation))
+  for line in values { ui.styled_text(line, width: :fixed(area.width)) }
   if condition.outcome is :holds { return 1 }
 
-  lines = cell_lines(app.analysis.tableau, condition.tree, width - cells_column)
+  lines = cell_lines(app.analysis.tableau, condition.tree, area.width - cells_column)
   wanted = if position == app.selected { app.part } else { 0 }
-  part = part_of(lines, room: max(rows - values.size, 1), wanted)
+  part = part_of(lines, room: max(area.rows - values.size, 1), wanted)
   show_cells(part)
   part.count
 }

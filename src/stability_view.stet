@@ -6,7 +6,7 @@ import ./parts { Part, part_of }
 import ./plot
 import ./stability { Stability, StepRange }
 import ./styles { muted }
-import ./wrapping
+import ./text_area { TextArea }
 
 pub const key_help = " i/o zoom in/out  f fit "
 
@@ -14,14 +14,14 @@ const gap = 2
 
 pub fn show(edit app: App) {
   ui.with_size((columns, rows) => ui.row(height: :fill, gap: gap, padding: (1, 0), () => {
-    width = max((columns - 2 - gap) * 4 / 9, 1)
-    lines = text_lines(app.analysis.stability, app.zoom, width, app.has_dialog())
+    area = TextArea.new(app, width: max((columns - 2 - gap) * 4 / 9, 1), rows)
+    lines = text_lines(app.analysis.stability, app.zoom, area)
 
     // If it takes more than one part, the last row says so.
     room = if lines.size <= rows { rows } else { max(rows - 1, 1) }
     part = part_of(lines, room, app.part)
     ui.canvas((edit frame) => plot.draw_region(edit frame, app.analysis.stability, app.zoom))
-    ui.canvas(width: :fixed(width), (edit frame) => draw_text(edit frame, part, room))
+    ui.canvas(width: :fixed(area.width), (edit frame) => draw_text(edit frame, part, room))
     if app.mode is :browsing { page_keys(edit app, part.count) }
   }))
 }
@@ -42,17 +42,12 @@ fn draw_text(edit frame: Frame, part: Part<List<Run>>, room: Size) {
 }
 
 // The stable step sizes come before R(z), which can be very long.
-fn text_lines(
-  stability: Stability,
-  zoom: Int,
-  width: Size,
-  is_behind_dialog: Bool,
-) -> List<List<Run>> {
+fn text_lines(stability: Stability, zoom: Int, area: TextArea) -> List<List<Run>> {
   ranges = [
     Run { text: "y' = -y stays bounded for\n" },
     Run { text: ranges_text(stability.ranges), style: Style { bold: true } },
   ]
-  var step_sizes = Frame.new((width, 3))
+  var step_sizes = Frame.new((area.width, 3))
   plot.draw_step_sizes(edit step_sizes, stability, zoom)
   explanation = [
     Run { text: "▒ and ╍ are stable only in part.\n", style: muted },
@@ -60,9 +55,7 @@ fn text_lines(
     Run { text: "R(z) = {polynomial_text(stability)}" },
   ]
 
-  wrapping.wrap(ranges, width, is_behind_dialog)
-    + step_sizes.runs()
-    + wrapping.wrap(explanation, width, is_behind_dialog)
+  area.wrap_or_hide(ranges) + step_sizes.runs() + area.wrap_or_hide(explanation)
 }
 
 fn ranges_text(ranges: [StepRange]) -> Text {

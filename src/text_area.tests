@@ -1,5 +1,5 @@
 fn behind_dialog(text: Str, width: Size) -> List<Text> {
-  lines = wrap([Run { text }], width, is_behind_dialog: true)
+  lines = TextArea { width, rows: 4, is_behind_dialog: true }.wrap_or_hide([Run { text }])
   lines.map(line => line.map(run => run.text).join("").trim_end())
 }
 
