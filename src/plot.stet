@@ -33,36 +33,57 @@ fn scale_of(stability: Stability, columns: Size, rows: Size, zoom: Int) -> Scale
 // wide, so each holds two square pixels. The last line labels the real axis.
 pub fn draw_region(edit frame: Frame, stability: Stability, zoom: Int) {
   if frame.rows < 2 or frame.columns == 0 { return }
-  Scale { axis_row, axis_column, pixel } = scale_of(stability, frame.columns, frame.rows, zoom)
+  scale = scale_of(stability, frame.columns, frame.rows, zoom)
 
   // The real axis runs between two pixels, so their middles are counted in half pixels.
-  lattice = Lattice.new(stability, pixel / 2.0)
-  for row in 0..=2 * axis_row {
-    for column in 0..frame.columns {
-      (across, up) = (2 * (column - axis_column), 4 * (axis_row - row))
-      (top, bottom) = (lattice.is_stable_at(across, up + 1), lattice.is_stable_at(across, up - 1))
-      if row == axis_row {
-        // Right of 0 there are no step sizes, so a column stands for just its middle.
-        coverage: Coverage = if across <= 0 {
-          coverage_at(stability, axis_column - column, pixel)
-        } else if lattice.is_stable_at(across, 0) {
-          :stable
-        } else {
-          :unstable
-        }
+  lattice = Lattice.new(stability, scale.pixel / 2.0)
 
-        frame.put(column, row, axis_mark(coverage), style_of(coverage))
-      } else if top or bottom {
+  // The shading covers the imaginary axis.
+  draw_imaginary_axis(edit frame, scale)
+  draw_shading(edit frame, lattice, scale)
+  draw_negative_axis(edit frame, stability, scale)
+  draw_positive_axis(edit frame, lattice, scale)
+  put_ticks(edit frame, 2 * scale.axis_row + 1, scale.axis_column, scale.pixel)
+  if scale.axis_row > 0 { put_imaginary_tick(edit frame, scale) }
+}
+
+fn draw_imaginary_axis(edit frame: Frame, scale: Scale) {
+  for row in 0..=2 * scale.axis_row {
+    frame.put(scale.axis_column, row, if row == scale.axis_row { "┼" } else { "│" }, muted)
+  }
+}
+
+// Off the real axis, each half of a character is shaded if its middle is stable.
+fn draw_shading(edit frame: Frame, lattice: Lattice, scale: Scale) {
+  for row in 0..=2 * scale.axis_row {
+    if row == scale.axis_row { continue }
+    for column in 0..frame.columns {
+      (across, up) = (2 * (column - scale.axis_column), 4 * (scale.axis_row - row))
+      (top, bottom) = (lattice.is_stable_at(across, up + 1), lattice.is_stable_at(across, up - 1))
+      if top or bottom {
         frame.put(column, row, half_blocks(top, bottom), region_style)
-      } else if column == axis_column {
-        frame.put(column, row, "│", muted)
       }
     }
   }
+}
 
-  frame.put(axis_column, axis_row, "┼", muted)
-  put_ticks(edit frame, 2 * axis_row + 1, axis_column, pixel)
-  if axis_row > 0 { put_imaginary_tick(edit frame, axis_row, axis_column, pixel) }
+// Left of 0, z = -h, so the axis is a line of step sizes that runs from right to left.
+fn draw_negative_axis(edit frame: Frame, stability: Stability, scale: Scale) {
+  for column in 0..scale.axis_column {
+    coverage = coverage_at(stability, scale.axis_column - column, scale.pixel)
+    frame.put(column, scale.axis_row, axis_mark(coverage), style_of(coverage))
+  }
+}
+
+// Right of 0 there are no step sizes, so a column stands for just its middle.
+fn draw_positive_axis(edit frame: Frame, lattice: Lattice, scale: Scale) {
+  for column in scale.axis_column + 1..frame.columns {
+    if lattice.is_stable_at(2 * (column - scale.axis_column), 0) {
+      frame.put(column, scale.axis_row, "━", stable_style)
+    } else {
+      frame.put(column, scale.axis_row, "─", muted)
+    }
+  }
 }
 
 // Draws the step sizes from 0 up on one line, with the stable ones solid, and labels them on the
@@ -152,10 +173,10 @@ fn put_ticks(edit frame: Frame, row: Int, zero_column: Int, pixel: F64) {
 }
 
 // Labels the top of the imaginary axis, at the right edge of the plot, if all of the label fits.
-fn put_imaginary_tick(edit frame: Frame, axis_row: Int, axis_column: Int, pixel: F64) {
-  label = " {printf.format_double(F64(2 * axis_row) * pixel, 'g', 2)}i"
+fn put_imaginary_tick(edit frame: Frame, scale: Scale) {
+  label = " {printf.format_double(F64(2 * scale.axis_row) * scale.pixel, 'g', 2)}i"
   start = frame.columns - label.size
-  if start > axis_column { frame.put(start, 0, label, muted) }
+  if start > scale.axis_column { frame.put(start, 0, label, muted) }
 }
 
 // Returns the nearest column. One that's far off the screen may be clamped.
