@@ -11,6 +11,15 @@ const stable_style = Style { color: :green, bold: true }
 // Each step of zoom magnifies by this much.
 const zoom_factor = 1.5
 
+// A plot's reach is the largest stable step size that it's scaled to show. Before any zoom, the
+// line of step sizes is this many reaches wide, to leave a margin, and the region's plot is at
+// least that.
+const fitted_width = 1.5
+
+// A region runs from one reach left of 0 to a little right of it. So to center it, 0 is drawn a
+// little less than half a reach right of the middle.
+const origin_offset = 0.45
+
 // The plots are fitted to no larger step size, so that zooming out can't overflow an F64.
 const max_reach = 1e200
 
@@ -24,8 +33,8 @@ fn scale_of(stability: Stability, columns: Size, rows: Size, zoom: Int) -> Scale
   reach = reach_of(stability)
   height = height_of(stability, reach)
   axis_row = (rows - 2) / 2
-  fitted = max(1.5 * reach / F64(columns), height / F64(2 * axis_row + 1))
-  axis_column = columns / 2 + nearest(0.45 * reach / fitted)
+  fitted = max(fitted_width * reach / F64(columns), height / F64(2 * axis_row + 1))
+  axis_column = columns / 2 + nearest(origin_offset * reach / fitted)
   Scale { axis_row, axis_column, pixel: fitted / zoom_factor.powi(zoom) }
 }
 
@@ -90,7 +99,7 @@ fn draw_positive_axis(edit frame: Frame, lattice: Lattice, scale: Scale) {
 // next.
 pub fn draw_step_sizes(edit frame: Frame, stability: Stability, zoom: Int) {
   if frame.columns == 0 { return }
-  pixel = 1.5 * reach_of(stability) / F64(frame.columns) / zoom_factor.powi(zoom)
+  pixel = fitted_width * reach_of(stability) / F64(frame.columns) / zoom_factor.powi(zoom)
   for column in 0..frame.columns {
     coverage = coverage_at(stability, column, pixel)
     frame.put(column, 0, step_mark(coverage), style_of(coverage))
@@ -128,8 +137,8 @@ table half_blocks(top: Bool, bottom: Bool) -> Str {
   false | false => " "
 }
 
-// Returns the largest stable step size that the plots are scaled to show. A range that's far beyond
-// the first is left out, since showing it would shrink the first to nothing.
+// A range that's far beyond the first is left out, since showing it would shrink the first to
+// nothing.
 fn reach_of(stability: Stability) -> F64 {
   ends = stability.ranges.filter_map(range => range.to)
   first = ends.first() else return 2.0  // If no range ends, any scale will do.
@@ -137,17 +146,27 @@ fn reach_of(stability: Stability) -> F64 {
   min(last, max_reach)
 }
 
+// The region's height is found on a coarse grid, since it only sets the scale and each point is
+// tested exactly. The grid starts one reach left of 0. It ends a quarter of a reach right of 0,
+// since a region can lean over the imaginary axis, and is one and a half reaches high.
+const steps_in_reach = 32
+const steps_right = steps_in_reach / 4
+const steps_up = steps_in_reach * 3 / 2
+
+// The region can rise almost a step above the highest point that's found, and a margin follows.
+const spare_steps = 2
+
 // Estimates how far the region rises above the real axis, with a margin.
 fn height_of(stability: Stability, reach: F64) -> F64 {
-  step = reach / 32.0
+  step = reach / F64(steps_in_reach)
   lattice = Lattice.new(stability, step)
-  for level in reverse 1..=48 {
-    for across in -32..=8 {
-      if lattice.is_stable_at(across, level) { return F64(level + 2) * step }
+  for level in reverse 1..=steps_up {
+    for across in -steps_in_reach..=steps_right {
+      if lattice.is_stable_at(across, level) { return F64(level + spare_steps) * step }
     }
   }
 
-  2.0 * step
+  F64(spare_steps) * step
 }
 
 // Returns the smallest round number, as 1, 2 or 5 and a power of ten, that's at least this large.
