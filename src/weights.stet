@@ -63,13 +63,13 @@ pub spec fn weight_fits(tableau: Tableau, tree: Tree) -> Bool {
 }
 
 spec fn all_same(values: [Fraction], exact: [Exact]) -> Bool {
-  values.size <= exact.size and every i in 0..values.size { same(values[i].value(), exact[i]) }
+  values.size == exact.size and every i in 0..values.size { same(values[i].value(), exact[i]) }
 }
 
-// `exact` is what the values stand for.
+// `exact` is what the values stand for. Both may go on beyond the row.
 fn dot(row: [Fraction], values: [Fraction], exact: ProofOnly<List<Exact>>) -> Fraction {
   require row.size <= values.size
-  proved require all_same(values, exact)
+  proved require values.size <= exact.size and all_same(values, exact[..values.size])
   claim if succeeds { same(result.value(), exact_dot(row, exact, row.size)) }
   claim succeeds == dot_fits(row, exact, row.size)
 
@@ -88,44 +88,46 @@ fn dot(row: [Fraction], values: [Fraction], exact: ProofOnly<List<Exact>>) -> Fr
   total
 }
 
-// Returns the tree's weights at the stages before `end`. Those before `first` aren't worked out,
-// so they can't overflow. They're left as 0, which is right if they're below the tree's height.
-fn stage_weights(tableau: Tableau, tree: Tree, first: Size, end: Size) -> List<Fraction> {
+// Returns the tree's weight at each stage before `end`. Below the tree's height they're 0 in every
+// table, so those aren't worked out, and can't overflow.
+fn stage_weights(tableau: Tableau, tree: Tree, end: Size) -> List<Fraction> {
   require end <= tableau.stages()
-  spec exact_weights = exact_stage_weights(tableau, tree)
-  claim if succeeds {
-    result.size == end and every i in 0..end {
-      if i >= first or i < height(tree) { same(result[i].value(), exact_weights[i]) }
-    }
-  }
+  claim if succeeds { all_same(result, exact_stage_weights(tableau, tree)[..end]) }
+  claim succeeds == every i in height(tree)..end { stage_weight_fits(tableau, tree, i) }
 
+  proof is_zero_below_height(tableau, tree)
+  zeros = min(tree.height(), end)
+  List.filled(zeros, fraction.zero) + weights_between(tableau, tree, zeros, end)
+}
+
+// Works out the tree's weight at each stage in first..end, by Butcher's rule.
+fn weights_between(tableau: Tableau, tree: Tree, first: Size, end: Size) -> List<Fraction> {
+  require first <= end <= tableau.stages()
+  spec exact_weights = exact_stage_weights(tableau, tree)
+  claim if succeeds { all_same(result, exact_weights[first..end]) }
   claim succeeds == every i in first..end { stage_weight_fits(tableau, tree, i) }
 
-  :graft(trunk, branch) = tree else return List.filled(end, fraction.one)
-  proof is_zero_below_height(tableau, tree)
-  var weights = List.filled(end, fraction.zero)
-  if first >= end { return weights }
+  if first == end { return [] }
+  :graft(trunk, branch) = tree else return List.filled(end - first, fraction.one)
 
   // A row has no cell for its own stage, so the branch's weights are needed for one stage fewer.
-  own = stage_weights(tableau, trunk, first, end)
-  below = stage_weights(tableau, branch, branch.height(), end - 1)
+  own = weights_between(tableau, trunk, first, end)
+  below = stage_weights(tableau, branch, end - 1)
   spec exact_own = exact_stage_weights(tableau, trunk)
   spec exact_below = exact_stage_weights(tableau, branch)
+  var weights = List<Fraction>()
   for i in first..end {
-    invariant weights.size == end and every done in 0..i {
-      if done >= first or done < height(tree) { same(weights[done].value(), exact_weights[done]) }
-    }
-
+    invariant all_same(weights, exact_weights[first..i])
     invariant every done in first..i { stage_weight_fits(tableau, tree, done) }
 
     factor = dot(tableau.rows[i], below, proof_only(exact_below))
     proof same_product(
-      own[i].value(),
+      own[i - first].value(),
       factor.value(),
       exact_own[i],
       branch_factor(tableau, branch, i),
     )
-    weights[i] = own[i].multiply(factor)
+    weights.push(own[i - first].multiply(factor))
   }
 
   weights
@@ -136,6 +138,6 @@ pub fn elementary_weight(tableau: Tableau, tree: Tree) -> Fraction {
   claim if succeeds { same(result.value(), exact_weight(tableau, tree)) }
   claim succeeds == weight_fits(tableau, tree)
 
-  weights = stage_weights(tableau, tree, tree.height(), tableau.stages())
+  weights = stage_weights(tableau, tree, tableau.stages())
   dot(tableau.rows[tableau.stages()], weights, proof_only(exact_stage_weights(tableau, tree)))
 }
