@@ -40,15 +40,3 @@ pub proof fn same_is_transitive(x: Exact, y: Exact, z: Exact) {
   require same(x, y), same(y, z)
   claim same(x, z)
 }
-
-// A sum doesn't depend on how its operands are written, so they may be reduced at any step.
-pub proof fn replace_in_sum(total: Exact, x: Exact, y: Exact, new_x: Exact, new_y: Exact) {
-  require same(total, sum(x, y)), same(x, new_x), same(y, new_y)
-  claim same(total, sum(new_x, new_y))
-}
-
-// Nor does a product.
-pub proof fn replace_in_product(total: Exact, x: Exact, y: Exact, new_x: Exact, new_y: Exact) {
-  require same(total, product(x, y)), same(x, new_x), same(y, new_y)
-  claim same(total, product(new_x, new_y))
-}

@@ -3,7 +3,7 @@
 part proofs/fraction
 
 import big { Integer }
-import ./exact { Exact, product, replace_in_product, replace_in_sum, same, same_is_transitive, sum }
+import ./exact { Exact, product, same, sum }
 import ./integers
 
 // The lowest Int is left out, so that the range is the same on both sides of zero.

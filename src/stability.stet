@@ -5,11 +5,8 @@
 part proofs/coefficients, proofs/ranges
 
 import big { Integer }
-import ./exact {
-  Exact, at_most, product, raised, replace_in_product, replace_in_sum, same, same_is_transitive,
-  sum, whole,
-}
-import ./fraction { Fraction }
+import ./exact { Exact, at_most, product, raised, same, sum, whole }
+import ./fraction { Fraction, same_product }
 import ./integers { common_multiple, divide, gcd }
 import ./one_step { growth, stage_values }
 import ./polynomial { Polynomial, first_terms, printed }

@@ -1,7 +1,7 @@
 // Elementary weights, which are the sums that the order conditions are about.
 part proofs/weights
 
-import ./exact { Exact, product, replace_in_product, replace_in_sum, same, sum, whole }
+import ./exact { Exact, product, same, sum, whole }
 import ./fraction { Fraction, fits, same_product, same_sum }
 import ./shapes { branch_at, branch_count, height, is_same_shape, without_branch }
 import ./tableau { Tableau }

@@ -215,7 +215,7 @@ proof fn terms_are_series(
   }
 
   term = product(terms[last].value(), raised(z, last))
-  replace_in_product(term, terms[last].value(), raised(z, last), whole_term, raised(z, last))
+  same_product(terms[last].value(), raised(z, last), whole_term, raised(z, last))
   power_of_product(z.bottom, scale, last)
   add_over(
     so_far,

@@ -1,4 +1,5 @@
-// Why a result overflows only if there's no way to write it that fits.
+// Why a result overflows only if there's no way to write it that fits, and why fractions may be
+// reduced at any step.
 part of fraction
 
 spec fn euclid(a: Int, b: Int) -> Int {
@@ -42,6 +43,7 @@ pub proof fn same_sum(x: Exact, y: Exact, new_x: Exact, new_y: Exact) {
   }
 }
 
+// The same goes for a product.
 pub proof fn same_product(x: Exact, y: Exact, new_x: Exact, new_y: Exact) {
   require same(x, new_x), same(y, new_y)
   claim fits(product(x, y)) == fits(product(new_x, new_y))

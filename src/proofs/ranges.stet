@@ -60,13 +60,7 @@ proof fn excess_follows_value(
     bottom: scale,
   }
 
-  replace_in_product(
-    term,
-    coefficients[k].value(),
-    raised(negated(h), k),
-    signed,
-    raised(negated(h), k),
-  )
+  same_product(coefficients[k].value(), raised(negated(h), k), signed, raised(negated(h), k))
   add_over(
     so_far,
     term,

@@ -34,8 +34,7 @@ proof fn shape_decides_stage_weights(tableau: Tableau, x: Tree, y: Tree) {
       i,
     )
     any_branch_may_be_last(tableau, y, at, i)
-    replace_in_product(
-      exact_stage_weights(tableau, y)[i],
+    same_product(
       exact_stage_weights(tableau, other_trunk)[i],
       branch_factor(tableau, other_branch, i),
       exact_stage_weights(tableau, trunk)[i],
@@ -70,13 +69,7 @@ proof fn replace_in_dot(row: [Fraction], xs: [Exact], ys: [Exact], count: Int) {
   replace_in_dot(row, xs, ys, last)
   cell = row[last].value()
   (term, new_term) = (product(cell, xs[last]), product(cell, ys[last]))
-  replace_in_sum(
-    exact_dot(row, xs, count),
-    exact_dot(row, xs, last),
-    term,
-    exact_dot(row, ys, last),
-    new_term,
-  )
+  same_sum(exact_dot(row, xs, last), term, exact_dot(row, ys, last), new_term)
 }
 
 // Says that they're all numbers, and that those before `end` are 0.
