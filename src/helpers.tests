@@ -1,5 +1,6 @@
 import big { Integer }
 import sim { Sim }
+import ./integers { common_multiple, divide }
 import ./methods { written }
 import ./polynomial { Polynomial }
 import ./stability { Stability }
@@ -54,6 +55,38 @@ pub fn chebyshev(stages: Size) -> Tableau {
       "{square - power * power}/{square * (2 * power + 1) * (power + 1)}"
     }
   })
+}
+
+// Takes one step of y' = λy from y = 1, stage by stage, in exact fractions. hλ is (across + up i) ×
+// spacing, which is given as its numerator and denominator. This shares nothing with R(z).
+pub fn stays_bounded(tableau: Tableau, spacing: (Integer, Integer), across: Int, up: Int) -> Bool {
+  (top, bottom) = spacing
+  unit = common_multiple(
+    tableau.rows.flat_map(row => row.map(cell => Integer.from_int(cell.denominator)))
+  )
+
+  // Both parts of every stage are whole numbers, when 1 is written as this.
+  step_unit = unit.mul(bottom)
+  one = step_unit.pow(tableau.stages())
+  var stages = List<(Integer, Integer)>()
+  for row in tableau.rows {
+    var real = Integer.from_int(0), imaginary = Integer.from_int(0)
+    for stage, cell in row {
+      weight = divide(unit, Integer.from_int(cell.denominator)).mul_int(cell.numerator).mul(top)
+      real = real.add(stages[stage].0.mul(weight))
+      imaginary = imaginary.add(stages[stage].1.mul(weight))
+    }
+
+    stages.push(
+      (
+        one.add(divide(real.mul_int(across).sub(imaginary.mul_int(up)), step_unit)),
+        divide(real.mul_int(up).add(imaginary.mul_int(across)), step_unit),
+      )
+    )
+  }
+
+  (real, imaginary) = stages[tableau.stages()]
+  real.pow(2).add(imaginary.pow(2)).compare(one.pow(2)) <= 0
 }
 
 pub fn is_listed(found: Stability, step: F64) -> Bool {

@@ -1,7 +1,8 @@
 import big { Integer }
 import sim { Sim }
-import ./helpers { averaged_euler, chebyshev, filled_tableau, is_listed, is_lost_to_rounding }
-import ./integers { common_multiple, divide }
+import ./helpers {
+  averaged_euler, chebyshev, filled_tableau, is_listed, is_lost_to_rounding, stays_bounded,
+}
 import ./methods { Method, written }
 import ./polynomial { as_fraction }
 import ./tableau { Tableau }
@@ -145,41 +146,14 @@ test "the shading, the axes and the labels all agree with running the method" (z
         expect_step_size(tableau, -x, pixel, char)
       } else if x > 0.0 {
         expect char
-          == if stays_bounded(tableau, pixel, column - axis_column, 0) { '━' } else { '─' }
+          == if stays_bounded(tableau, as_fraction(pixel), column - axis_column, 0) {
+            '━'
+          } else {
+            '─'
+          }
       }
     }
   }
-}
-
-// Takes the same step in exact fractions, where hλ = (across + up i) × spacing.
-fn stays_bounded(tableau: Tableau, spacing: F64, across: Int, up: Int) -> Bool {
-  (top, bottom) = as_fraction(spacing)
-  unit = common_multiple(
-    tableau.rows.flat_map(row => row.map(cell => Integer.from_int(cell.denominator)))
-  )
-
-  // Both parts of every stage are whole numbers, when 1 is written as this.
-  step_unit = unit.mul(bottom)
-  one = step_unit.pow(tableau.stages())
-  var stages = List<(Integer, Integer)>()
-  for row in tableau.rows {
-    var real = Integer.from_int(0), imaginary = Integer.from_int(0)
-    for stage, cell in row {
-      weight = divide(unit, Integer.from_int(cell.denominator)).mul_int(cell.numerator).mul(top)
-      real = real.add(stages[stage].0.mul(weight))
-      imaginary = imaginary.add(stages[stage].1.mul(weight))
-    }
-
-    stages.push(
-      (
-        one.add(divide(real.mul_int(across).sub(imaginary.mul_int(up)), step_unit)),
-        divide(real.mul_int(up).add(imaginary.mul_int(across)), step_unit),
-      )
-    )
-  }
-
-  (real, imaginary) = stages[tableau.stages()]
-  real.pow(2).add(imaginary.pow(2)).compare(one.pow(2)) <= 0
 }
 
 // Floats lose R in rounding if there are many stages, or if z is very near 0.
@@ -194,11 +168,12 @@ test "with many stages and at any zoom, just the stable points are shaded" (zoom
   (columns, rows) = (12, 6)
   lines = region(tableau, (columns, rows), zoom)
   Scale { axis_row, axis_column, pixel } = scale_of(stability.of(tableau), columns, rows, zoom)
+  half_pixel = as_fraction(pixel / 2.0)
   row = sim.one_of([axis_row - 1, axis_row + 1, axis_row + 2])
   for column, char in lines[row].pad_end(columns).char_list() {
     (across, up) = (2 * (column - axis_column), 4 * (axis_row - row))
-    expect (char is '█' | '▀') == stays_bounded(tableau, pixel / 2.0, across, up + 1)
-    expect (char is '█' | '▄') == stays_bounded(tableau, pixel / 2.0, across, up - 1)
+    expect (char is '█' | '▀') == stays_bounded(tableau, half_pixel, across, up + 1)
+    expect (char is '█' | '▄') == stays_bounded(tableau, half_pixel, across, up - 1)
   }
 }
 
@@ -211,7 +186,7 @@ test "right of 0, a column of the axis is solid just if its middle is stable" (z
     Scale { axis_row, axis_column, pixel } = scale_of(stability.of(tableau), columns, 4, zoom)
     axis = region(tableau, (columns, 4), zoom)[axis_row].char_list()
     for column in axis_column + 1..columns {
-      is_stable = stays_bounded(tableau, pixel, column - axis_column, 0)
+      is_stable = stays_bounded(tableau, as_fraction(pixel), column - axis_column, 0)
       expect axis[column] == if is_stable { '━' } else { '─' }
     }
   }
@@ -241,7 +216,7 @@ fn expect_true_marks(tableau: Tableau, marks: [Char], pixel: F64) {
   found = stability.of(tableau)
   for step in telling_steps(found, pixel) {
     mark = marks.get(nearest(step / pixel)) else continue
-    is_stable = stays_bounded(tableau, step, -1, 0)
+    is_stable = stays_bounded(tableau, as_fraction(step), -1, 0)
     if mark is '█' | '━' { expect is_stable }
     if mark is '·' | '─' and is_stable and step > 0.0 {
       expect not is_listed(found, step) and is_lost_to_rounding(found, step)

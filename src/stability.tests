@@ -1,5 +1,5 @@
 import sim { Sim }
-import ./helpers { chebyshev, filled_tableau, is_listed, is_lost_to_rounding }
+import ./helpers { chebyshev, filled_tableau, is_listed, is_lost_to_rounding, stays_bounded }
 import ./methods { Method, written }
 
 fn polynomial_of(tableau: Tableau) -> Text {
@@ -74,25 +74,6 @@ test "a range that's narrower than four digits gets more" {
   expect ranges_of(["1/1000000", "0 1"])[1] == (999998.0, 1000000.0)
 }
 
-// Takes one step of y' = -y from y = 1 with h = top / bottom, stage by stage, in exact fractions.
-// Each cell has to be a whole number of `unit`ths.
-fn stays_bounded(tableau: Tableau, unit: Int, top: Int, bottom: Int) -> Bool {
-  // Every stage is a whole number of these.
-  step_unit = Integer.from_int(unit).mul_int(bottom)
-  one = step_unit.pow(tableau.stages())
-  var stages = List<Integer>()
-  for row in tableau.rows {
-    var slope = Integer.from_int(0)
-    for stage, cell in row {
-      slope = slope.add(stages[stage].mul_int(cell.numerator).mul_int(unit / cell.denominator))
-    }
-
-    stages.push(one.sub(divide(slope.mul_int(top), step_unit)))
-  }
-
-  stages[tableau.stages()].abs().compare(one) <= 0
-}
-
 type Stages = Int where 1 <= it <= 12
 
 // The proofs would let a stable step size be left out.
@@ -104,9 +85,10 @@ test "with many stages and 16-digit cells, just the stable step sizes are listed
     (_, _) => "{(Sim.below(1500) - 500) * 10.pow(13) + Sim.below(1_000_000)}/{unit}",
   )
   found = of(tableau)
+  spacing = (Integer.from_int(1), Integer.from_int(32))
   for thirty_seconds in 1..200 {
     h = F64(thirty_seconds) / 32.0
-    is_stable = stays_bounded(tableau, unit, thirty_seconds, 32)
+    is_stable = stays_bounded(tableau, spacing, -thirty_seconds, 0)
     expect if is_stable { is_lost_to_rounding(found, h) } else { not is_listed(found, h) }
   }
 }
