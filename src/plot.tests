@@ -84,17 +84,36 @@ fn expect_shading(tableau: Tableau, x: F64, y: F64, is_shaded: Bool) {
   expect if is_shaded { size <= 1.0 + rounding } else { size >= 1.0 - rounding }
 }
 
-fn expect_step_size(tableau: Tableau, step: F64, pixel: F64, mark: Char) {
-  (size, rounding) = growth(tableau, -step, 0.0)
-  if mark is '█' | '━' {
-    expect size <= 1.0 + rounding
-  } else if mark is '▒' | '╍' {
-    ends = stability.of(tableau).ranges.flat_map(range => [range.from, range.to else range.from])
-    expect ends.any(end => (end - step).abs() <= 0.500001 * pixel)
-  } else if size < 1.0 - rounding {
-    found = stability.of(tableau)
-    expect not is_listed(found, step) and is_lost_to_rounding(found, step)
+// Returns step sizes to look up: the middle of each column, one in each range, one in each gap, and
+// some others.
+fn telling_steps(ends: [F64], columns: Size, pixel: F64) -> List<F64> {
+  var steps = List.filled_by(columns, column => F64(column) * pixel)
+  for at in 1..ends.size { steps.push((ends[at - 1] + ends[at]) / 2.0) }
+  steps + List.filled_by(8, _ => F64(1 + Sim.below(3000)) / 100.0 * pixel)
+}
+
+// `marks` has a character for each column from h = 0 on, from the line of step sizes or the axis.
+fn expect_true_marks(tableau: Tableau, marks: [Char], pixel: F64) {
+  found = stability.of(tableau)
+  ends = found.ranges.flat_map(range => [range.from, range.to else range.from])
+  for step in telling_steps(ends, marks.size, pixel) {
+    column = nearest(step / pixel)
+    mark = marks.get(column) else continue
+    is_stable = stays_bounded(tableau, as_fraction(step), -1, 0)
+    match mark {
+      '█' | '━' => expect is_stable
+      '▒' | '╍' => expect ends.any(end => (end - F64(column) * pixel).abs() <= 0.500001 * pixel)
+      '·' | '─' => if is_stable and step > 0.0 {
+        expect not is_listed(found, step) and is_lost_to_rounding(found, step)
+      }
+      else => expect mark == '┼' and column == 0
+    }
   }
+}
+
+// Returns how far h goes from one column of `step_sizes` to the next.
+fn step_pixel(tableau: Tableau, zoom: Int) -> F64 {
+  1.5 * reach_of(stability.of(tableau)) / 28.0 / 1.5.powi(zoom)
 }
 
 // Returns each label's value, and the column at its middle.
@@ -123,6 +142,7 @@ test "the shading, the axes and the labels all agree with running the method" (z
   lines = region(tableau, (columns, rows), zoom)
   Scale { axis_row, axis_column, pixel } = scale_of(stability.of(tableau), columns, rows, zoom)
   expect lines[axis_row].char_list()[axis_column] == '┼'
+  expect_true_marks(tableau, lines[axis_row].char_list()[..=axis_column].reversed(), pixel)
   for (value, column) in ticks(lines.get(2 * axis_row + 1) else "") {
     expect (value / pixel - F64(column - axis_column)).abs() <= 0.500001
   }
@@ -142,8 +162,6 @@ test "the shading, the axes and the labels all agree with running the method" (z
         expect_shading(tableau, x, y + pixel / 2.0, char is '█' | '▀')
         expect_shading(tableau, x, y - pixel / 2.0, char is '█' | '▄')
         expect char is '█' | '▀' | '▄' or char == if column == axis_column { '│' } else { ' ' }
-      } else if x < 0.0 {
-        expect_step_size(tableau, -x, pixel, char)
       } else if x > 0.0 {
         expect char
           == if stays_bounded(tableau, as_fraction(pixel), column - axis_column, 0) {
@@ -195,45 +213,20 @@ test "right of 0, a column of the axis is solid just if its middle is stable" (z
 test "the line of step sizes and its labels agree with running the method" (zoom: Zoom) {
   tableau = any_tableau()
   [line, labels] = step_sizes(tableau, zoom) else panic("it has two lines")
-  pixel = 1.5 * reach_of(stability.of(tableau)) / 28.0 / 1.5.powi(zoom)
+  pixel = step_pixel(tableau, zoom)
   expect ticks(labels).size >= 2
   for (value, column) in ticks(labels) { expect (value / pixel - F64(column)).abs() <= 0.500001 }
-  for column, char in line.char_list() {
-    if column > 0 { expect_step_size(tableau, F64(column) * pixel, pixel, char) }
-  }
-}
-
-// Returns step sizes to look up: one in each range, one in each gap, and some others.
-fn telling_steps(found: Stability, pixel: F64) -> List<F64> {
-  ends = found.ranges.flat_map(range => [range.from, range.to else range.from])
-  var steps = List.filled_by(8, _ => F64(1 + Sim.below(3000)) / 100.0 * pixel)
-  for at in 1..ends.size { steps.push((ends[at - 1] + ends[at]) / 2.0) }
-  steps
-}
-
-// `marks` has a character for each column from h = 0 on.
-fn expect_true_marks(tableau: Tableau, marks: [Char], pixel: F64) {
-  found = stability.of(tableau)
-  for step in telling_steps(found, pixel) {
-    mark = marks.get(nearest(step / pixel)) else continue
-    is_stable = stays_bounded(tableau, as_fraction(step), -1, 0)
-    if mark is '█' | '━' { expect is_stable }
-    if mark is '·' | '─' and is_stable and step > 0.0 {
-      expect not is_listed(found, step) and is_lost_to_rounding(found, step)
-    }
-  }
+  expect_true_marks(tableau, line.char_list(), pixel)
 }
 
 test "whichever step size is looked up, the nearest column doesn't mislead" (zoom: Zoom) {
   // Just below 1/8, this opens a narrow gap. Far below, its second range is narrow.
   gapped = written(["{1250 - Sim.below(1250)}/10000", "0 1"])
   tableau = if Sim.below(2) == 0 { gapped } else { any_tableau() }
-  found = stability.of(tableau)
-  pixel = 1.5 * reach_of(found) / 28.0 / 1.5.powi(zoom)
-  expect_true_marks(tableau, step_sizes(tableau, zoom)[0].char_list(), pixel)
+  expect_true_marks(tableau, step_sizes(tableau, zoom)[0].char_list(), step_pixel(tableau, zoom))
 
   columns = 8 + Sim.below(40)
-  scale = scale_of(found, columns, 10, zoom)
+  scale = scale_of(stability.of(tableau), columns, 10, zoom)
   axis = region(tableau, (columns, 10), zoom)[scale.axis_row].char_list()
   expect_true_marks(tableau, axis[..=scale.axis_column].reversed(), scale.pixel)
 }
