@@ -1,10 +1,7 @@
 import ./fraction { one }
+import ./helpers { tree_for }
 import ./methods { Method }
 import ./weights { elementary_weight }
-
-fn tree_for(text: Str) -> Tree {
-  trees.up_to(5).first_where(tree => formula(tree) == text) else panic("no such formula")
-}
 
 fn cells_of(text: Str, method: Method) -> Text {
   cell_names(method.tableau(), tree_for(text)).join(" ")

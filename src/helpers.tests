@@ -1,10 +1,14 @@
 import big { Integer }
 import sim { Sim }
+import ./explain
+import ./fraction
 import ./integers { common_multiple, divide }
+import ./linear { Linear }
 import ./methods { written }
 import ./polynomial { Polynomial }
 import ./stability { Stability }
 import ./tableau { Cell, Tableau }
+import ./trees { Tree }
 
 // Returns a tableau of one to four stages, whose cells are the first of these ten, in reading
 // order.
@@ -98,6 +102,13 @@ pub fn is_lost_to_rounding(found: Stability, step: F64) -> Bool {
   found.ranges.any(
     range => range.from <= step * 1.001 and step * 0.999 <= (range.to else F64.infinity())
   )
+}
+
+pub fn number(text: Str) -> Linear { linear.constant(fraction.parse(text)) }
+
+// Returns the tree whose sum is written like this, as in "Σ bi ci²".
+pub fn tree_for(formula: Str) -> Tree {
+  trees.up_to(5).first_where(tree => explain.formula(tree) == formula) else panic("no such formula")
 }
 
 pub fn polynomial_with(coefficients: [Int]) -> Polynomial {

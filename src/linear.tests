@@ -1,4 +1,4 @@
-fn number(text: Str) -> Linear { constant(fraction.parse(text)) }
+import ./helpers { number }
 
 // Returns c + ax + by.
 fn plane(c: Str, a: Str, b: Str) -> Linear {

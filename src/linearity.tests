@@ -1,10 +1,9 @@
-import ./explain
-import ./helpers { with_marks }
+import ./helpers { tree_for, with_marks }
 
 fn is_linear_in(text: Str, formula: Str) -> Bool {
   (tableau, marks) = with_marks(text)
   sheet = Worksheet.new(tableau, marks)
-  tree = trees.up_to(5).first_where(each => explain.formula(each) == formula) else panic("no tree")
+  tree = tree_for(formula)
   if is_linear(sheet, tree) { expect sheet.weight(tree) is not none }
   is_linear(sheet, tree)
 }

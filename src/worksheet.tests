@@ -1,8 +1,6 @@
 import ./conditions
-import ./helpers { with_marks }
+import ./helpers { number, with_marks }
 import ./methods { Method }
-
-fn number(text: Str) -> Linear { linear.constant(fraction.parse(text)) }
 
 test "with nothing marked, each weight is the one that the conditions have" {
   tableau = each(Method.all).tableau()

@@ -1,7 +1,9 @@
 // The Stability page: the stable ranges, R(z) and the plots.
 import system { FakeDisk }
-import ../helpers { filled_tableau }
+import ../fraction
+import ../helpers { chebyshev, filled_tableau }
 import ../methods { written }
+import ../tableau { Cell }
 import ./editor { Editor, after, open }
 
 with Fs, Disk, FileInfo, FileControl = FakeDisk.new()
@@ -52,20 +54,10 @@ test "a long R(z) doesn't hide a stable range, and can be read to its end" {
 }
 
 test "every stable range can be read, however many there are" {
-  // Each stage feeds only the next, and R(-h) is a little taller than Chebyshev's polynomial, so
-  // it dips below -1 seven times.
-  var editor = open(
-    filled_tableau(14, (row, column) => {
-      power = 14 - row
-      if column + 1 < row { return "0" }
-      if power == 0 {
-        "1.01"
-      } else {
-        "{196 - power * power}/{196 * (2 * power + 1) * (power + 1)}"
-      }
-    }),
-    (80, 16),
-  )
+  // With a last weight of 1.01 in place of 1, R(-h) is a little taller than Chebyshev's polynomial,
+  // so it dips below -1 seven times.
+  taller = chebyshev(14).with_cell(Cell { row: 14, column: 13 }, fraction.parse("1.01"))
+  var editor = open(taller, (80, 16))
   editor.press("\t")
   ranges = copy editor.app.analysis.stability.ranges
   texts = ranges[1..].map(range => "andfor{range.from}≤h≤{range.to else 0.0}")
