@@ -39,8 +39,8 @@ test "it's the rounded size that decides whether there's an exponent" {
   expect text(fraction.parse(typed)) == shown
 }
 
-// A slow model, from the ticket's words. It counts in units of 10^-60, which are so small that a
-// fraction and a decimal that differ at all differ by many of them.
+// A slow model of the rules for decimals in README.md and NOTES.md. It counts in units of 10^-60,
+// which are so small that a fraction and a decimal that differ at all differ by many of them.
 const places = 60
 
 fn ten_to(power: Size) -> Integer { Integer.from_int(10).pow(power) }

@@ -1,6 +1,6 @@
-// A slow model of solving, written from the ticket's words. It writes out every product of each
-// formula as it's shown, and starts its elimination afresh each time. It shares no algebra with the
-// solver.
+// A slow model of the solver, which follows the steps under "Marking and solving" in NOTES.md as a
+// student would by hand. It writes out every product of each formula as it's shown, and starts its
+// elimination afresh each time. It shares no algebra with the solver.
 import big { Integer }
 import sim { Sim }
 import ./conditions { Condition }
