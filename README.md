@@ -1,56 +1,181 @@
 # butcher
 
-A full-screen terminal editor for the Butcher tableau of an explicit Runge-Kutta method. As you edit
-its fractions, it checks the 17 order conditions up to order five exactly, plots where the method is
-stable, and measures its errors on five test equations. It also solves exactly for cells that
-you mark.
+butcher is a full-screen terminal program for students of numerical analysis. You edit the table of
+fractions that defines a Runge-Kutta method, and it tells you how accurate that method is and at which
+step sizes it's stable. It can also work out cells of the table for you.
+
+## The ideas that it uses
+A **Runge-Kutta method** solves a differential equation y' = f(t, y) in steps of size h. In each step
+it samples the slope f a few times, and then moves along a weighted sum of those slopes. Each sample is
+called a **stage**. The method's numbers are written in a triangular table, its **Butcher tableau**.
+This is the tableau of the classic method, which has four stages:
+
+      0 │
+    1/2 │ 1/2
+    1/2 │   0  1/2
+      1 │   0    0    1
+    ────┼────────────────────
+        │ 1/6  1/3  1/3  1/6
+
+- The triangle is called **a**, and has a row for each stage. The cell a32, in row 3 and column 2, says
+  how much of the second slope is used to reach the point where the third is sampled. A stage uses
+  only earlier ones, so the method is *explicit*.
+- The numbers on the left are the **nodes** c, which say how far into the step each sample is taken. A
+  node is always the sum of its row, so you don't edit it.
+- The bottom row has the **weights** b, which say how much each slope counts in the step.
+
+A method has **order** p if halving h divides its error by about 2^p, so a higher order is more
+accurate. To have an order, the table has to meet certain equations, the **order conditions**. For
+example, order 1 needs the weights to add up to 1, which is written Σ bi = 1. There's one condition for
+each small branching diagram called a rooted tree, and 17 in all up to order five. butcher checks them
+in exact fractions.
+
+A method is **stable** at a step size if a solution that should decay, that of y' = -y, doesn't grow.
+One step of y' = λy multiplies y by a polynomial R(z), where z = hλ, so that takes |R(z)| ≤ 1.
+
+## A first method
+You need Stet to build the program, and a UTF-8 terminal of 80 by 24 or more to run it.
 
     stet build
-    tmp/main              # opens and saves method.json
-    tmp/main mine.json    # or a file of your choice
+    tmp/main
 
-A new file starts as the classic fourth-order method. Type `1/3` and Enter to see it drop to order
-1, `n` to go to a condition that fails, and `u` to undo. It needs a UTF-8 terminal, and is laid out
-for 80 by 24 or more.
+It opens and saves method.json, unless you name another file, as in `tmp/main mine.json`. This example
+assumes that the file doesn't exist yet, so you start with the classic method. The top line says
+`Order 4`, and the cursor is on a21.
 
+**1. Edit the table.** Type `1/3` and press Enter. The node beside a21 follows it, and the order drops
+to 1.
+
+**2. Read a condition that fails.** Press `n` to select the next one.
+
+```
+ Order 1   4 stages                                        unsaved: method.json
+   0 │
+ 1/3 │ 1/3
+ 1/2 │   0  1/2
+   1 │   0    0    1
+ ────┼────────────────────
+     │ 1/6  1/3  1/3  1/6
+─ Conditions ─ Stability ─ Errors ───── d decimals  j/k select  n next failure ─
+   order  condition            required  actual                        tree
+ ✓   1    Σ bi                 1         1                           ┃ ●
+ ✗   2    Σ bi ci              1/2       4/9                         ┃ │
+          cells: a21 a31 a32 a41 a42 a43 b2 b3 b4                    ┃ i
+ ✗   3    Σ bi ci²             1/3       31/108                      ┃
+          cells: a21 a31 a32 a41 a42 a43 b2 b3 b4                    ┃
+ ✗   3    Σ bi aij cj          1/6       5/36
+          cells: a21 a31 a32 a42 a43 b3 b4
+ ✗   4    Σ bi ci³             1/4       143/648
+          cells: a21 a31 a32 a41 a42 a43 b2 b3 b4
+ ✗   4    Σ bi ci aij cj       1/8       1/9
+          cells: a21 a31 a32 a41 a42 a43 b3 b4
+ ✗   4    Σ bi aij cj²         1/12      13/216
+          cells: a21 a31 a32 a42 a43 b3 b4
+ a31 = 0   Space marks, = solves. Arrows move. Type a fraction to change it.
+ Tab page  m methods  a/x add/remove stage  u/r undo/redo  s save  q quit
+```
+
+The first line with a `✗` says that order 2 needs the weights times the nodes to add up to 1/2, and that
+they now come to 4/9. Below it are the cells that can change that sum, which are also underlined in the
+table.
+
+**3. Solve for marked cells.** Press Down twice to reach b1, and Space four times to mark all the
+weights. Each now ends in `?`. Press `=` and then `4` to ask for order 4, and it says that this is
+impossible with these nodes. Press `=` and then `3`. It says `Solved for order 3.`, and the weights
+become 1/10, 3/10, 2/5 and 1/5.
+
+**4. Find the stable step sizes.** Press Tab to turn to the Stability page.
+
+```
+ Order 3   4 stages                                        unsaved: method.json
+   0 │
+ 1/3 │   1/3
+ 1/2 │     0    1/2
+   1 │     0      0     1
+ ────┼──────────────────────────
+     │ 1/10?  3/10?  2/5?  1/5?
+─ Conditions ─ Stability ─ Errors ───────── d decimals  i/o zoom in/out  f fit ─
+                        ▄▄▄▄│           2.9i  y' = -y stays bounded for
+                     ▄███████                 0 < h ≤ 3.231
+                  ▄██████████                 ██████████████████████▒··········
+                ▄████████████                 0             2            4
+               ▄█████████████
+               ██████████████                 ▒ and ╍ are stable only in part.
+ ──────────────╍━━━━━━━━━━━━┼───────────────  Shaded: z = hλ with |R(z)| ≤ 1,
+               ██████████████                 where y' = λy stays bounded.
+               ▀█████████████                 R(z) = 1 + z + z^2/2 + z^3/6 +
+                ▀████████████                 z^4/30
+                  ▀██████████
+                     ▀███████
+                        ▀▀▀▀│
+  -6      -4       -2       0       2
+ b4 = 1/5   Space marks, = solves, Esc unmarks all. Arrows move.
+ Tab page  m methods  a/x add/remove stage  u/r undo/redo  s save  q quit
+```
+
+Your method is stable for step sizes up to 3.231. The plot shades the complex values of z where it's
+stable. Another Tab shows the errors that it makes on five test equations.
+
+**5. Save it.** Press `s` to save, and `q` to quit. Your method is now in method.json.
+
+## The keys
 | Key | What it does |
 |-|-|
-| Arrows | Move among the cells of a and b. Each node c is the sum of its row. |
-| A digit, `-`, `+` or `.` | Types a new value, such as `-3/8` or `0.25`. Enter accepts it, and Esc cancels. |
+| Arrows | Move among the cells of a and b. |
+| A digit, `-`, `+` or `.` | Starts a new value, such as `-3/8` or `0.25`. Enter accepts it, and Esc cancels. |
 | Enter | Edits the value that's there. |
 | Delete, Backspace | Set the cell to 0. |
-| Space | Marks or unmarks the cell as an unknown, and moves on. A marked cell ends in `?`. Esc clears all the marks. |
+| Space | Marks or unmarks the cell as an unknown, and moves on. Esc clears all the marks. |
 | `=`, then `1` to `5` | Solves the marked cells for that order. |
-| `d` | Switches the table and the conditions between fractions and decimals of six significant digits. A decimal that rounding changed begins with `~`. The cursor's line keeps its fraction, and so does a failed condition whose two values would round alike. |
+| `d` | Switches between fractions and decimals. |
 | `a`, `x` | Add a stage, and remove the last one. |
 | `m` | Loads a well-known method, from Euler to Dormand-Prince. |
 | `u`, `r` | Undo and redo. |
 | Tab, Shift-Tab | Turn the page: Conditions, Stability, Errors. |
-| `j`, `k`, `n` | On Conditions: select the next, the previous, or the next that doesn't hold. Its cells are underlined in the table. If they're too many for the page, `j` and `k` go through them in parts. |
-| `i`, `o`, `f` | On Stability: zoom in, zoom out, and fit. If the text beside the plot is long, `j` and `k` go through it in parts. |
-| `s`, `q` | Save, and quit. Ctrl-C quits too. With unsaved changes, `q` and Ctrl-C ask first. |
+| `j`, `k`, `n` | On Conditions, select the next, the previous, or the next that doesn't hold. If its cells are too many for the page, `j` and `k` go through them in parts. |
+| `i`, `o`, `f` | On Stability, zoom in, zoom out, and fit. If the text beside the plot is long, `j` and `k` go through it in parts. |
+| `s` | Saves. |
+| `q`, Ctrl-C | Quit. |
 
-To derive a method, type a table with the nodes that you want, mark the cells that may change, and
-press `=`. A row of a with two or more marks keeps its node. The conditions that are linear are used
-first, and when they run out, a cell keeps its value and the message names it. So "impossible" means
-that no values would do, while "not found" means that other values in the named cells may. NOTES.md
-has the exact steps. With short fractions and every cell marked, order 5 takes about 0.1 s for 13
-stages, a few seconds for 35, and over a minute for 100. With long fractions, 35 stages can take many
-minutes. The screen waits for it, and Ctrl-C doesn't cut it short.
+## Good to know
+**Solving.** To derive a method, type a table with the nodes that you want, mark the cells that may
+change, and press `=`. A row of a with two or more marks keeps its node. The conditions that are linear
+are used first, and when they run out, a cell keeps its value and the message names it. So "impossible"
+means that no values would do, while "not found" means that other values in the named cells may.
+NOTES.md has the exact steps.
 
-The file is JSON. It has `a` and `b`, and under `results` the order, every condition, the stable
-step sizes and the measured errors. Only `a` and `b` are read back, so you can write one by hand:
+**Long waits.** There's no limit on the number of stages, but each edit holds up the screen until its
+stability is worked out. With short fractions and every cell marked, solving for order 5 takes about
+0.1 s for 13 stages, a few seconds for 35, and over a minute for 100. With long fractions, 35 stages can
+take many minutes. The screen waits for it, and Ctrl-C doesn't cut it short.
+
+**Overflow.** A fraction's numerator and denominator can't go beyond 2^63 - 1. A condition that needs a
+larger one is marked `!`, and its order is withheld even if the method has it. The top line then calls
+that order undecided, unless another of its conditions plainly fails.
+
+**Decimals.** `d` shows the table and the conditions to six significant digits, and a decimal that
+rounding changed begins with `~`. Everything else keeps its fractions. So does a failed condition whose
+two values round to the same number, with or without `~`.
+
+**Quitting.** Nothing is saved until you ask. If there are unsaved changes, `q` and Ctrl-C ask first,
+and Ctrl-C does nothing while that question is up. If there are none, Ctrl-C ends the program with exit
+code 130. A value that you're still typing isn't a change until you press Enter, so Ctrl-C drops it.
+
+**The file.** It's JSON, and has `a` and `b`. Under `results` it has the order, every condition, the
+stable step sizes and the measured errors. Only `a` and `b` are read back, so you can write one by hand:
 
     {"a": [[], ["1/2"]], "b": ["0", "1"]}
 
 ## What's proved
-These hold for every table, against fractions that have no size limit. They're about the values that
-are worked out. Reading what you type, what each key runs, and turning values into the screen or the
-file are only tested. No proof says that the work ends, or that it can't panic.
+`stet prove` shows that these statements hold for every table, against fractions that have no size
+limit. They're about the values that are worked out. Reading what you type, what each key runs, and
+turning values into the screen or the file are only tested. No proof says that the work ends, or that
+it can't stop on an internal error, which Stet calls a panic.
 
 **Orders**
-- There's exactly one condition for each rooted tree of up to five nodes, and no other. Each requires
-  one over its tree's density. Trees and densities are defined for this in src/shapes.stet.
+- There's exactly one condition for each rooted tree of up to five vertices, and no other. Each
+  requires one over its tree's density, which is the product of the sizes of its subtrees.
+  src/shapes.stet defines those.
 - An order is awarded only if the condition of every rooted tree up to that size holds exactly.
 - A condition that's said to hold does hold. One that's said to fail does fail, and its actual value
   is right.
@@ -59,10 +184,10 @@ file are only tested. No proof says that the work ends, or that it can't panic.
 
 **Overflow**
 - A condition that overflowed is never counted toward an order.
-- A condition or a node overflows if, and only if, a product or a running total on the way to it needs
-  a numerator or a denominator beyond 2^63 - 1. Sums are taken from left to right. A term that's 0 in
-  every table, since it uses c1 or a cell on or above the diagonal, doesn't count. Any other does, even
-  if its weight is 0.
+- A condition or a node overflows if, and only if, a product or a running total on the way to it, in
+  lowest terms, needs a numerator or a denominator beyond 2^63 - 1. Sums are taken from left to right.
+  A term that uses c1, or a cell on or above the diagonal, is 0 in every table, and what only such terms
+  need doesn't count. Any other term does, even if a weight or a cell in it happens to be 0.
 
 **Stability**
 - At every fraction z, R(z) is what one step of the method multiplies y by, when it's run stage by
@@ -100,27 +225,28 @@ file are only tested. No proof says that the work ends, or that it can't panic.
   the order or had moved one, solving would panic and leave the table as it was.
 
 ## What's only tested
-- That every stable step size is listed, but for the rounding of a range's ends, and for a range or a
-  lone step size that about 16 digits can't pin down. The ranges are compared with running the method
-  exactly, up to twelve stages, and with Chebyshev methods.
-- The plots. Their shading is compared with running the method exactly, up to 48 stages and at any
-  zoom. Their labels, the positive real axis, and that no solid column holds an unstable step size, are
-  checked up to eight stages and eight steps of zoom each way.
-- The measured errors, which are in floating point.
-- That solving finds an answer when the steps in NOTES.md do, and the same one, with the same kept
-  cells, conflict or overflow. It's compared with a slow model of those steps, up to six stages. The
-  proofs alone would allow a solver that never found one.
-- The marks, solving's messages, and that thirteen marked stages take two seconds at most.
-- A decimal's text: its sign, point and exponent, and that an exact one has no `~`. It's read back and
-  compared with a slow model. Also that a failed condition's two values never read as the same number,
-  and that the saved file is the same with or without switching.
-- The conditions' formulas, and when an order is called undecided.
-- That the cells listed for a condition are just those that can change its sum, up to seven stages,
-  and that no other cell changes whether it overflows, up to six.
-- That a number in the table is drawn whole or not at all, and that no dialog leaves part of a number
-  showing. Also that each failed condition can be read in full, up to 40 stages, and that each stable
-  range and all of R(z) can be.
-- That Ctrl-C never loses unsaved work.
-- Reading and writing fractions, the rest of the screen, and the keys.
-- That the file holds the right table and results, that a saved method comes back exactly and survives
-  a crash or a full disk, and that saving asks before it overwrites someone else's change.
+`stet test --scripts` tries these on examples and on generated tables. No proof covers them.
+- Every stable step size is listed, but for the rounding of a range's ends, and for a range or a lone
+  step size that about 16 digits can't pin down. The ranges are compared with running the method
+  exactly, up to twelve stages, and with Chebyshev methods, whose ranges are known.
+- The plots agree with running the method. Their shading is compared exactly, up to 48 stages and at
+  any zoom. Their labels, the positive real axis, and that no solid column holds an unstable step size,
+  are checked up to eight stages and eight steps of zoom each way.
+- The measured errors are right. They're worked out in floating point.
+- Solving finds an answer when the steps in NOTES.md do, and the same one, with the same kept cells,
+  conflict or overflow. It's compared with a slow model of those steps, up to six stages. The proofs
+  alone would allow a solver that never found one.
+- Marks and solving's messages follow NOTES.md, and thirteen marked stages take two seconds at most.
+- A decimal has the right sign, point and exponent, and an exact one has no `~`. It's read back and
+  compared with a slow model. A failed condition's two values never read as the same number, and the
+  saved file is the same with or without switching.
+- The conditions' formulas are the textbook's, and an order is called undecided when it should be.
+- The cells listed for a condition are just those that can change its sum, up to seven stages, and no
+  other cell changes whether it overflows, up to six.
+- A number in the table is drawn whole or not at all, and no dialog leaves part of a number showing.
+  Each failed condition can be read in full, up to 40 stages, and so can each stable range and all of
+  R(z).
+- Ctrl-C never loses unsaved work.
+- Fractions are read and written correctly, and the keys and the rest of the screen work as described.
+- The file holds the right table and results. A saved method comes back exactly and survives a crash or
+  a full disk, and saving asks before it overwrites someone else's change.
