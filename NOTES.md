@@ -23,56 +23,52 @@ None.
 14. A cell that isn't listed for a condition never changes its actual value, or whether it overflows.
 
 ## Other rules
-- The nodes c can't be edited, and there's no diagonal, so every method is explicit.
-- Arithmetic overflows when a sum or a product along the way, in lowest terms, has a numerator or a
-  denominator beyond 2^63 - 1. A term that uses c1, or a cell on or above the diagonal, is 0 in every
-  table, and nothing that only such terms need can overflow. Any other term can, even if a weight or a
-  cell in it happens to be 0.
-- A decimal is taken exactly, so 0.333 isn't 1/3. A value that doesn't fit is refused as an overflow,
-  and so is one that has a number of more than 5,000 digits in it.
-- An overflow withholds an order even if the method has it. The order is called undecided unless
-  another of its conditions plainly fails.
-- A condition's cells include those that are 0 now, and a node stands for the cells of its row. A
-  table with too few stages for a tree has no cells in that sum, and the screen says how many it needs.
-- There's no limit on the number of stages, and each edit holds up the screen until its stability is
-  worked out. A table that doesn't fit on the screen scrolls, and a number that its edge would cut is
-  drawn as `…`.
+These are the ones that neither SPEC.md nor README.md gives.
+
+### Editing
+- A typed decimal is taken exactly, so 0.333 isn't 1/3. A value that doesn't fit in a fraction is
+  refused, and so is one that has a number of more than 5,000 digits in it.
+- A paste is taken only while a value is being typed or edited.
+
+### The screen
+- A table that doesn't fit on the screen scrolls, and a number that its edge would cut is drawn as `…`.
 - Every dialog is as wide as the screen, so that it can't cover part of a number. While one is up, a
   number on the page that runs over two or more lines is drawn as `…`, and so is a term of R(z) whose
   minus sign is on the line above.
-- A paste is taken only while a value is being typed or edited.
-- A line of cells that goes on ends in `↓`.
 - A click on a page's title opens that page, and a click on a condition selects it.
+
+### Conditions
+- A condition's cells include those that are 0 now, and a node stands for the cells of its row. A
+  table with too few stages for a tree has no cells in that sum, and the screen says how many it needs.
+- A line of cells that goes on ends in `↓`.
 - The selected condition's tree is left out on a screen of fewer than 76 columns.
-- The plots zoom up to 100 steps each way.
-- The stable step sizes are those of y' = -y, and include |R| = 1. For y' = -ky, divide them by k.
-  A range's ends are rounded inward to four digits, or more if it's narrow, and one that's too narrow
-  for about 16 digits may be left out. A gap splits a range however narrow it is. So does a place
-  where the exact check can't tell.
+
+### Stability and errors
+- The stable step sizes are those of y' = -y. For y' = -ky, divide them by k. A range's ends are
+  rounded inward to four digits, or more if it's narrow. A gap splits a range however narrow it is. So
+  does a place where the exact check can't tell.
 - On the line of step sizes and on the negative real axis, a column stands for all the step sizes
   nearest to it. It's solid only if they're all stable, and `▒` or `╍` if just some are.
 - Right of 0, a column of the real axis is a solid `━` if |R| ≤ 1 at its middle, in exact fractions,
   and `─` if not.
 - Off the real axis, each half of a character is shaded if |R| ≤ 1 at its middle, in exact fractions.
+- The plots zoom up to 100 steps each way.
 - A measured error is the largest after any step from t = 0 to 2, with 10, 20, 40 and 80 steps. The
   observed order comes from the last two runs, is left out if either error is below 1e-13, and never
   affects the order that's awarded.
-- Nothing is saved until you ask. With unsaved changes, `q` and Ctrl-C ask first, and Ctrl-C does
-  nothing while that question is up. With none, Ctrl-C ends the program with exit code 130. It doesn't
-  cut a wait short. A value that's still being typed isn't a change until Enter accepts it, and is
-  dropped if Ctrl-C asks.
-- A signal ends the program without saving. There's no recovery file, and no saving under another name.
+
+### The file
 - A file that isn't a method, or has fields other than `a`, `b` and `results`, is refused at the
   start with exit code 1, and left alone. So is a folder. A file in a missing folder opens as new, and
   can't be saved until that folder is made.
 - If something else has changed or removed the file since it was opened or saved, saving asks before
   it overwrites that. Agreeing only saves, even if the save was on the way to quitting.
+- A signal ends the program without saving.
 
 ### Marking and solving
 - Marks aren't saved or undone, and aren't an unsaved change. A mark stays with its cell until that
   cell is removed, even by an undo or a redo. Loading a well-known method clears them all.
-- Only marked cells may change. A row of a with two or more marks keeps its node. In a row with one
-  mark, the node moves with that cell.
+- In a row of a with one mark, the node moves with that cell.
 - The answer is the one that's reached this way:
   1. A marked cell is open until the kept nodes and the conditions used so far leave it one possible
      value. A node is open while it moves with an open cell. Everything else is fixed.
@@ -93,18 +89,11 @@ None.
   nothing. With nothing marked, `=` says so at once but still takes the order or Esc, so that a quick
   `=4` doesn't start typing in a cell. Any other key is ignored while it asks.
 - Every message can be read whole at 80 by 24. A list of cells names 20, and then counts the rest.
-- Thirteen stages of small fractions, all marked, take two seconds at most.
 
 ### Decimals
-- The program starts in fractions, and `d` switches while browsing, on any page. The choice isn't
-  saved or undone, and isn't an unsaved change. The key is shown only while browsing, since in the
-  dialog for quitting `d` discards.
-- It applies to the table's cells and nodes, and to the conditions' required and actual values. The
-  cursor's line, typing, the messages, the text of the other pages and the file keep their fractions.
-- If a failed condition's two values round to the same number, with or without `~`, its line shows
-  both as fractions, in full.
-- A decimal is the exact value rounded to six significant digits, with a tie going away from zero. If
-  that changed the value, it begins with `~`, before any minus sign.
+- The program always starts in fractions, and `d` switches while browsing, on any page. The key is
+  shown only while browsing, since in the dialog for quitting `d` discards.
+- A `~` comes before any minus sign.
 - Zeros at the end of the part after the point are dropped, and so is a point with nothing after it.
 - If the rounded number isn't 0, and its size is below 0.0001 or is 1,000,000 or more, it has one
   digit before the point and a signed two-digit exponent, as in `2.5e+06`.

@@ -236,7 +236,8 @@ it can't stop on an internal error, which Stet calls a panic.
 - Solving finds an answer when the steps in NOTES.md do, and the same one, with the same kept cells,
   conflict or overflow. It's compared with a slow model of those steps, up to six stages. The proofs
   alone would allow a solver that never found one.
-- Marks and solving's messages follow NOTES.md, and thirteen marked stages take two seconds at most.
+- Marks and solving's messages follow NOTES.md. Solving thirteen stages of small fractions, all marked,
+  takes two seconds at most.
 - A decimal has the right sign, point and exponent, and an exact one has no `~`. It's read back and
   compared with a slow model. A failed condition's two values never read as the same number, and the
   saved file is the same with or without switching.
